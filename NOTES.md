@@ -1,0 +1,20 @@
+# Notes
+
+## Open questions about the spec
+- **Where does spilled water go?** The spec counts it apart from what's stored or passed
+  downstream, so here it leaves the flight. On a canal whose weirs feed the next pound, the lower
+  pounds would have more water than this program gives them.
+- **May a pound start below its minimum depth?** Here it may, as after a drought. Nothing is drawn
+  from it, and no boat enters it, until it has recovered.
+- **When can't a boat finish?** Here, when it isn't through by closing time, for whatever reason.
+  The report says which reason.
+
+## Rules that must always hold
+1. No fill leaves a pound below its minimum depth.
+2. The water adds up: all that was there or flowed in is stored, spilled or passed downstream.
+3. A fill waits for water only while there's too little, and the report names the pound.
+4. A lock does one thing at a time, and one that's set the wrong way is turned, with no boat inside,
+   before a boat enters.
+5. No boat is overtaken by one that's going the same way.
+6. Every boat is reported once, as finished or stranded, and its times add up.
+7. The run always ends.
