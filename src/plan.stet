@@ -1,0 +1,89 @@
+// The input: a flight of locks, its opening hours and the day's boats.
+//
+// Water is counted in whole litres, so that nothing is lost to rounding. A millimetre of depth on a
+// square metre is one litre. The upper bounds are far beyond any canal, and keep the sums in range.
+
+import json { Json }
+import ./clock { ClockTime, minutes_per_day }
+
+pub type Name = Text
+  where not it.is_blank(), "can't be blank",
+    not it.chars.any(c => c.is_unsafe_to_print()), "can't have control characters"
+
+type Thousandths = Decimal(3)
+type Tenths = Decimal(1)
+pub type Area = Int where 1 <= it <= 100_000_000
+pub type Depth = Thousandths where 0 <= it <= 100
+pub type Volume = Thousandths where 0.001 <= it <= 1_000_000
+pub type Flow = Tenths where 0 <= it <= 10_000_000
+pub type Minutes = Int where 0 <= it <= minutes_per_day
+pub type WorkMinutes = Int where 1 <= it <= minutes_per_day
+
+pub data Pound {
+  name: Name,
+  area_m2: Area,
+  start_depth_m: Depth,
+  min_depth_m: Depth,
+  overflow_depth_m: Depth,
+  inflow_l_per_s: Flow = 0,
+  cruise_minutes: Minutes = 0,
+}
+  where min_depth_m <= overflow_depth_m, "min_depth_m can't be above overflow_depth_m",
+    start_depth_m <= overflow_depth_m, "start_depth_m can't be above overflow_depth_m"
+
+pub type Level = empty | full
+
+pub data Lock {
+  name: Name,
+  volume_m3: Volume,
+  starts: Level = :empty,
+  fill_minutes: WorkMinutes = 5,
+  empty_minutes: WorkMinutes = 5,
+  handling_minutes: Minutes = 4,  // Added when there's a boat to bring in and out.
+}
+
+// A pound, and the lock at its lower end, which fills from it.
+pub data Stage { pound: Pound, lock: Lock }
+
+// From the top of the flight to the bottom.
+pub type Flight = List<Stage> where it.size > 0, "needs at least one pound and lock"
+
+pub type Heading = up | down
+pub data Boat { name: Name, arrives: ClockTime, heading: Heading }
+
+pub data Plan {
+  opens: ClockTime = ClockTime { minute: 0 },
+  closes: ClockTime = ClockTime { minute: minutes_per_day },
+  flight: Flight,
+  boats: List<Boat>,
+} where opens.minute < closes.minute, "opens has to be before closes"
+
+pub Plan is Json
+
+pub fn Pound.start_litres(self) -> Int { @area_m2 * @start_depth_m.units }
+pub fn Pound.min_litres(self) -> Int { @area_m2 * @min_depth_m.units }
+pub fn Pound.overflow_litres(self) -> Int { @area_m2 * @overflow_depth_m.units }
+
+// A tenth of a litre a second is six litres a minute.
+pub fn Pound.litres_per_minute(self) -> Int { @inflow_l_per_s.units * 6 }
+
+pub fn Lock.litres(self) -> Int { @volume_m3.units }
+
+pub data RepeatedName { kind: Text, name: Text }
+
+// The report tells things apart by their names alone.
+fn check_distinct(kind: Str, names: [Name]) {
+  var seen = Set<Text>()
+  for name in names {
+    if seen.has(name) { fail RepeatedName { kind, name } }
+    seen.add(name)
+  }
+}
+
+pub fn parse(source: [u8]) -> Plan {
+  plan = json.decode_strict<Plan>(source)
+  check_distinct("pounds", plan.flight.map(stage => stage.pound.name))
+  check_distinct("locks", plan.flight.map(stage => stage.lock.name))
+  check_distinct("boats", plan.boats.map(boat => boat.name))
+  plan
+}

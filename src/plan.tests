@@ -1,0 +1,62 @@
+const stage = """
+  \{"pound": \{"name": "Summit", "area_m2": 2000, "start_depth_m": 1.25, "min_depth_m": 1.1,
+    "overflow_depth_m": 1.5, "inflow_l_per_s": 2.5}, "lock": \{"name": "Top", "volume_m3": 120.5}}
+  """
+
+const boat = `{"name": "Ann", "arrives": "09:15", "heading": "up"}`
+
+fn source(stages: Str = stage, boats: Str = boat) -> Text {
+  "\{\"flight\": [{stages}], \"boats\": [{boats}]}"
+}
+
+// Why the input is refused after one part of it is replaced.
+fn refusal(part: Str, replacement: Str) -> Text {
+  _ = parse(source().replace(part, replacement)) catch json.Error(e) {
+    return "{e.path}: {e.reason}"
+  }
+
+  "accepted"
+}
+
+test "amounts become exact litres" {
+  Stage { pound, lock } = parse(source()).flight[0]
+  expect pound.start_litres() == 2_500_000
+  expect pound.min_litres() == 2_200_000
+  expect pound.overflow_litres() == 3_000_000
+  expect pound.litres_per_minute() == 150
+  expect lock.litres() == 120_500
+}
+
+test "what's left out has a default" {
+  plan = parse(source())
+  Stage { pound, lock } = plan.flight[0]
+  expect (plan.opens.minute, plan.closes.minute, pound.cruise_minutes) == (0, 1440, 0)
+  expect lock.starts == :empty
+  expect (lock.fill_minutes, lock.empty_minutes, lock.handling_minutes) == (5, 5, 4)
+}
+
+test "a mistake is refused, with where it is" {
+  pound = "flight[0].pound"
+  expect refusal("2000", "0") == "{pound}.area_m2: must be 1 to 100000000"
+  expect refusal("2000", "10.5") == "{pound}.area_m2: must be a whole number"
+  expect refusal("1.25", "1.6") == "{pound}: start_depth_m can't be above overflow_depth_m"
+  expect refusal("1.1", "1.6") == "{pound}: min_depth_m can't be above overflow_depth_m"
+  expect refusal("1.25", "1.2501").ends_with("must have at most 3 digits after the point")
+  expect refusal("2.5", "-1") == "{pound}.inflow_l_per_s: must be 0 to 10000000"
+  expect refusal("inflow_l_per_s", "inflow").ends_with("Did you mean inflow_l_per_s?")
+  expect refusal("120.5", "0") == "flight[0].lock.volume_m3: must be 0.001 to 1000000"
+  expect refusal(stage, "") == "flight: needs at least one pound and lock"
+  expect refusal("Ann", " ") == "boats[0].name: can't be blank"
+  expect refusal("Ann", `A\nn`) == "boats[0].name: can't have control characters"
+  expect refusal("09:15", "9am") == "boats[0].arrives: must be a time from 00:00 to 24:00"
+  expect refusal(`"up"`, `"left"`) == "boats[0].heading: must be up or down"
+  expect refusal(`"boats"`, `"closes": "00:00", "boats"`) == ": opens has to be before closes"
+}
+
+test "names can't repeat" {
+  expect parse(source(boats: "{boat}, {boat}")) fails RepeatedName { kind: "boats", name: "Ann" }
+  expect parse(source("{stage}, {stage}")) fails RepeatedName { kind: "pounds", name: "Summit" }
+
+  lower = stage.replace("Summit", "Middle")
+  expect parse(source("{stage}, {lower}")) fails RepeatedName { kind: "locks", name: "Top" }
+}
