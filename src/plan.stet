@@ -10,8 +10,8 @@ pub type Name = Text
   where not it.is_blank(), "can't be blank",
     not it.chars.any(c => c.is_unsafe_to_print()), "can't have control characters"
 
-type Thousandths = Decimal(3)
-type Tenths = Decimal(1)
+pub type Thousandths = Decimal(3)
+pub type Tenths = Decimal(1)
 pub type Area = Int where 1 <= it <= 100_000_000
 pub type Depth = Thousandths where 0 <= it <= 100
 pub type Volume = Thousandths where 0.001 <= it <= 1_000_000

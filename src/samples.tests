@@ -1,0 +1,33 @@
+// Small flights for the tests.
+
+import ./plan { Depth, Flow, Level, Lock, Pound, Stage, Volume }
+
+// A pound of 1,000 m², so that a millimetre is 1 m³, whose depth may go from 1 m to 1.5 m.
+// Its lock takes 10 minutes to pass a boat, 6 to fill without one and 6 to empty without one.
+pub fn stage(
+  name: Str,
+  depth: Depth = 1.4,
+  inflow: Flow = 0,
+  volume: Volume = 100,
+  starts: Level = :empty,
+  cruise: Int = 0,
+) -> Stage {
+  Stage {
+    pound: Pound {
+      name: "{name} Pound",
+      area_m2: 1000,
+      start_depth_m: depth,
+      min_depth_m: 1,
+      overflow_depth_m: 1.5,
+      inflow_l_per_s: inflow,
+      cruise_minutes: cruise,
+    },
+    lock: Lock {
+      name: "{name} Lock",
+      volume_m3: volume,
+      starts,
+      fill_minutes: 6,
+      empty_minutes: 6,
+    },
+  }
+}
