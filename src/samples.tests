@@ -1,6 +1,7 @@
 // Small flights for the tests.
 
-import ./plan { Depth, Flow, Level, Lock, Pound, Stage, Volume }
+import ./clock { ClockTime }
+import ./plan { Boat, Depth, Flow, Heading, Level, Lock, Plan, Pound, Stage, Volume }
 
 // A pound of 1,000 m², so that a millimetre is 1 m³, whose depth may go from 1 m to 1.5 m.
 // Its lock takes 10 minutes to pass a boat, 6 to fill without one and 6 to empty without one.
@@ -29,5 +30,18 @@ pub fn stage(
       fill_minutes: 6,
       empty_minutes: 6,
     },
+  }
+}
+
+pub fn boat(name: Str, minute: Int, heading: Heading) -> Boat {
+  Boat { name, arrives: ClockTime { minute }, heading }
+}
+
+pub fn plan_of(flight: [Stage], boats: [Boat], opens: Int = 0, closes: Int = 600) -> Plan {
+  Plan {
+    opens: ClockTime { minute: opens },
+    closes: ClockTime { minute: closes },
+    flight: copy flight,
+    boats: copy boats,
   }
 }

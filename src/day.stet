@@ -1,0 +1,109 @@
+// Runs the day a minute at a time. In each minute, work that's due ends, boats move on, idle locks
+// start their next job, and then the inflows run.
+
+import ./plan { Boat, Lock, Plan }
+import ./voyage { Voyage }
+import ./water { Water }
+
+pub type Action = fill | empty
+
+// One filling or emptying of a lock.
+pub data Operation {
+  at: Size,
+  action: Action,
+  boat: Size?,  // A position in the day's voyages, or none if the lock is only being turned.
+  from: Int,
+  until: Int,
+}
+
+pub type Day {
+  pub readonly water: Water,
+  pub readonly voyages: List<Voyage>,             // In order of arrival.
+  pub readonly operations: List<Operation> = [],  // In the order that they began.
+  under_way: List<Operation?>,                    // For each lock.
+}
+
+// The first boat that's waiting on each side of a lock.
+data Waiting { above: Size? = none, below: Size? = none }
+
+data Job { action: Action, boat: Size? }
+
+// A boat that the lock is set for goes first, which saves a lockful. Its passage sets the lock for
+// the other side, so when both sides have boats they take turns.
+fn next_job(is_full: Bool, waiting: Waiting) -> Job? {
+  (ready, opposite) = if is_full {
+    (waiting.above, waiting.below)
+  } else {
+    (waiting.below, waiting.above)
+  }
+
+  if ready is none and opposite is none { return none }
+
+  Job { action: if is_full { :empty } else { :fill }, boat: ready }
+}
+
+fn Job.minutes(self, lock: Lock) -> Int {
+  handling = if @boat is none { 0 } else { lock.handling_minutes }
+  handling + if @action is :fill { lock.fill_minutes } else { lock.empty_minutes }
+}
+
+// Boats that go the same way keep their order, so the first to have arrived is first in any queue.
+fn Day.find_waiting(self) -> List<Waiting> {
+  var waiting = List.filled(@under_way.size, Waiting {})
+  for index, voyage in reverse @voyages {
+    :outside_lock(at) = voyage.place else continue
+    match voyage.boat.heading {
+      :down => waiting[at].above = index
+      :up => waiting[at].below = index
+    }
+  }
+
+  waiting
+}
+
+// A fill takes its water as it starts, and an emptying releases it as it ends, so a pound is never
+// credited with water that may not be there.
+fn Day.start_operations(edit self, now: Int) {
+  for at, waiting in @find_waiting() {
+    if @under_way[at] is not none { continue }
+
+    job = next_job(@water.basins[at].is_lock_full, waiting) else continue
+    if job.action is :fill and not @water.try_fill(at) { continue }
+
+    until = now + job.minutes(@water.basins[at].stage.lock)
+    if job.boat is some(index) { @voyages[index].enter_lock(at, until) }
+
+    operation = Operation { at, action: job.action, boat: job.boat, from: now, until }
+    @under_way[at] = operation
+    @operations.push(operation)
+  }
+}
+
+fn Day.catch_up(edit self, now: Int) {
+  for at in 0..@under_way.size {
+    if @under_way[at] is some(operation) and operation.until <= now {
+      if operation.action is :empty { @water.empty(at) }
+      @under_way[at] = none
+    }
+  }
+
+  for edit voyage in @voyages { voyage.advance(now, @water.basins) }
+}
+
+// Returns the day as it stands at closing time.
+pub fn simulate_day(plan: Plan) -> Day {
+  var day = Day {
+    water: Water.new(plan.flight),
+    voyages: plan.boats.sorted_by(boat => boat.arrives.minute).map(boat => Voyage.new(boat)),
+    under_way: List.filled(plan.flight.size, none),
+  }
+
+  for now in plan.opens.minute..plan.closes.minute {
+    day.catch_up(now)
+    day.start_operations(now)
+    day.water.flow_for_a_minute()
+  }
+
+  day.catch_up(plan.closes.minute)
+  day
+}

@@ -1,0 +1,52 @@
+import ./samples { boat, plan_of, stage }
+
+// Each operation as its start, its lock, what it did and for whom.
+fn Day.story(self) -> List<Text> {
+  @operations.map(operation => {
+    who = if operation.boat is some(index) { @voyages[index].boat.name } else { "nobody" }
+    "{operation.from} lock {operation.at} {operation.action.name} {who}"
+  })
+}
+
+test "a boat going down has each empty lock filled before it enters" {
+  day = simulate_day(plan_of([stage("Top"), stage("Low", cruise: 3)], [boat("Ann", 5, :down)]))
+  expect day.story() == [
+    "5 lock 0 fill nobody",
+    "11 lock 0 empty Ann",
+    "24 lock 1 fill nobody",
+    "30 lock 1 empty Ann",
+  ]
+  expect day.voyages[0].place == :finished(40)
+  expect day.water.downstream == 100_000
+}
+
+test "a boat going up has a full lock emptied before it enters" {
+  flight = [stage("Top", starts: :full, cruise: 2), stage("Low", cruise: 3)]
+  day = simulate_day(plan_of(flight, [boat("Ann", 0, :up)]))
+  expect day.story() == ["0 lock 1 fill Ann", "13 lock 0 empty nobody", "19 lock 0 fill Ann"]
+  expect day.voyages[0].place == :finished(31)
+}
+
+test "the boat that the lock is set for goes first, and then the sides take turns" {
+  boats = [boat("D2", 1, :down), boat("D1", 0, :down), boat("U1", 0, :up), boat("U2", 0, :up)]
+  expect simulate_day(plan_of([stage("Top")], boats)).story()
+    == ["0 lock 0 fill U1", "10 lock 0 empty D1", "20 lock 0 fill U2", "30 lock 0 empty D2"]
+}
+
+test "a fill starts in the first minute that there's enough water" {
+  // It's 60 m³ short, and gets 6 m³ a minute.
+  day = simulate_day(plan_of([stage("Top", depth: 1.04, inflow: 100)], [boat("Ann", 0, :up)]))
+  expect day.story() == ["10 lock 0 fill Ann"]
+  expect day.water.basins[0].lowest == 1_000_000
+}
+
+test "a boat stays out of a pound until it's deep enough" {
+  flight = [stage("Top", depth: 0.97, inflow: 100, starts: :full)]
+  expect simulate_day(plan_of(flight, [boat("Ann", 0, :down)])).story() == ["5 lock 0 empty Ann"]
+}
+
+test "a boat has finished if it's through by closing time" {
+  boats = [boat("Ann", 0, :up)]
+  expect simulate_day(plan_of([stage("Top")], boats, closes: 10)).voyages[0].place == :finished(10)
+  expect simulate_day(plan_of([stage("Top")], boats, closes: 9)).voyages[0].place == :in_lock(0, 10)
+}
