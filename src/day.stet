@@ -90,18 +90,24 @@ fn Day.catch_up(edit self, now: Int) {
   for edit voyage in @voyages { voyage.advance(now, @water.basins) }
 }
 
+fn Day.spend_minute(edit self, now: Int) {
+  for edit voyage in @voyages { voyage.spend_minute(now, @water.basins) }
+  @water.flow_for_a_minute()
+}
+
 // Returns the day as it stands at closing time.
 pub fn simulate_day(plan: Plan) -> Day {
+  arrivals = plan.boats.sorted_by(boat => boat.arrives.minute)
   var day = Day {
     water: Water.new(plan.flight),
-    voyages: plan.boats.sorted_by(boat => boat.arrives.minute).map(boat => Voyage.new(boat)),
+    voyages: arrivals.map(boat => Voyage.new(boat, plan.opens.minute)),
     under_way: List.filled(plan.flight.size, none),
   }
 
   for now in plan.opens.minute..plan.closes.minute {
     day.catch_up(now)
     day.start_operations(now)
-    day.water.flow_for_a_minute()
+    day.spend_minute(now)
   }
 
   day.catch_up(plan.closes.minute)

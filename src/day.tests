@@ -1,4 +1,5 @@
 import ./samples { boat, plan_of, stage }
+import ./voyage { Delay, Need, Shortage }
 
 // Each operation as its start, its lock, what it did and for whom.
 fn Day.story(self) -> List<Text> {
@@ -49,4 +50,37 @@ test "a boat has finished if it's through by closing time" {
   boats = [boat("Ann", 0, :up)]
   expect simulate_day(plan_of([stage("Top")], boats, closes: 10)).voyages[0].place == :finished(10)
   expect simulate_day(plan_of([stage("Top")], boats, closes: 9)).voyages[0].place == :in_lock(0, 10)
+}
+
+fn delay(at: Size, need: Need, from: Int, until: Int) -> Delay {
+  Delay { shortage: Shortage { at, need }, from, until }
+}
+
+test "a wait for water names the pound, for every boat at its lock" {
+  flight = [stage("Top"), stage("Low", depth: 1.04, inflow: 100)]
+  day = simulate_day(plan_of(flight, [boat("Ann", 0, :up), boat("Bob", 4, :up)]))
+  [ann, bob] = day.voyages else panic("there are two boats")
+  expect ann.delays == [delay(1, :fill, 0, 10)]
+  expect (ann.moving, ann.queueing, ann.place) == (20, 0, :finished(30))
+
+  // Bob queues while Ann passes and the lock is turned, and the pound is then still 4 m³ short.
+  // The top lock, which Ann left full, has to be turned for him too.
+  expect bob.delays == [delay(1, :fill, 4, 10), delay(1, :fill, 26, 27)]
+  expect (bob.moving, bob.queueing, bob.place) == (20, 22, :finished(53))
+}
+
+test "a boat that never gets water waits out the day" {
+  day = simulate_day(
+    plan_of([stage("Top", depth: 0.9)], [boat("Ann", 0, :down), boat("Bob", 5, :up)])
+  )
+  expect day.voyages.map(voyage => voyage.delays)
+    == [[delay(0, :entry, 0, 600)], [delay(0, :fill, 5, 600)]]
+  expect day.operations.is_empty()
+}
+
+test "an early boat queues until opening, and a late one never starts" {
+  boats = [boat("Early", 30, :up), boat("Late", 601, :up)]
+  day = simulate_day(plan_of([stage("Top")], boats, opens: 60))
+  expect day.voyages.map(voyage => voyage.queueing) == [30, 0]
+  expect day.voyages.map(voyage => voyage.place) == [:finished(70), :expected]
 }

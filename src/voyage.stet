@@ -1,6 +1,7 @@
 // One boat's way through the flight. Pounds and locks go by the position of their stage, so a boat
 // going down takes pound 0, lock 0, pound 1 and so on, and a boat going up takes them in reverse.
 
+import ./clock { Minute }
 import ./plan { Boat }
 import ./water { Basin }
 
@@ -12,9 +13,26 @@ pub type Place =
   | in_lock(at: Size, until: Int)
   | finished(minute: Int)
 
-pub type Voyage { pub readonly boat: Boat, pub readonly place: Place = :expected }
+// A pound has too little water to fill its lock, or to float a boat at all.
+pub type Need = fill | entry
+pub data Shortage { at: Size, need: Need }
+pub data Delay { shortage: Shortage, from: Int, until: Int }
 
-pub fn Voyage.new(boat: Boat) -> Voyage { Voyage { boat } }
+// Each minute from a boat's arrival is spent moving, queueing or in a delay for water.
+pub type Voyage {
+  pub readonly boat: Boat,
+  pub readonly place: Place = :expected,
+  pub readonly moving: Int = 0,
+  pub readonly queueing: Int,
+  pub readonly delays: List<Delay> = [],
+}
+
+// A boat that comes early queues until the flight opens.
+pub fn Voyage.new(boat: Boat, opens: Minute) -> Voyage {
+  Voyage { boat, queueing: max(opens - boat.arrives.minute, 0) }
+}
+
+pub fn Voyage.minutes_delayed(self) -> Int { @delays.sum(delay => delay.until - delay.from) }
 
 pub fn Voyage.enter_lock(edit self, at: Size, until: Int) {
   require @place == :outside_lock(at)
@@ -54,5 +72,36 @@ pub fn Voyage.advance(edit self, now: Int, basins: [Basin]) {
     } else {
       :finished(now)
     }
+  }
+}
+
+// The lack of water that holds the boat up, if any. Nobody passes an empty lock until it has been
+// filled, so its pound holds up all who wait there, on either side.
+pub fn Voyage.shortage(self, basins: [Basin]) -> Shortage? {
+  match @place {
+    :outside_pound(at) => Shortage { at, need: :entry }
+    :outside_lock(at) if not basins[at].is_lock_full and basins[at].shortfall() > 0 => {
+      Shortage { at, need: :fill }
+    }
+    else => none
+  }
+}
+
+// Accounts for the minute that begins now.
+pub fn Voyage.spend_minute(edit self, now: Int, basins: [Basin]) {
+  if @shortage(basins) is some(shortage) { return @add_delay(shortage, now) }
+
+  match @place {
+    :cruising(_, _) | :in_lock(_, _) => @moving += 1
+    :outside_pound(_) | :outside_lock(_) => @queueing += 1
+    :expected | :finished(_) => {}
+  }
+}
+
+fn Voyage.add_delay(edit self, shortage: Shortage, now: Int) {
+  if @delays.last() is some(last) and last.shortage == shortage and last.until == now {
+    @delays[@delays.size - 1].until = now + 1
+  } else {
+    @delays.push(Delay { shortage, from: now, until: now + 1 })
   }
 }

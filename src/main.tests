@@ -1,0 +1,42 @@
+// These tests run the real main on a simulated machine.
+import server/scenarios { CommandResult, run_command }
+
+const example: Str = embed "../examples/dry-summit.json"
+const example_report: Str = embed "../examples/dry-summit.txt"
+
+fn with_tool(scene: fn()) {
+  files: [(Str, [u8])] = [("day.json", example)]
+  scenarios.run(main, autostart: false, files: files, scene)
+}
+
+test "the example, from a file or from standard input" with scenarios {
+  with_tool(() => {
+    expect run_command("day.json") == CommandResult { stdout: example_report }
+    expect run_command("-", input: example) == CommandResult { stdout: example_report }
+  })
+}
+
+test "a mistake in the plan exits with 1" with scenarios {
+  with_tool(() => {
+    expect run_command("-", input: example.replace("900", "0")) == CommandResult {
+      exit_code: 1,
+      stderr: "lockflight: \"flight[1].pound.area_m2\": must be 1 to 100000000\n",
+    }
+
+    expect run_command("-", input: example.replace("Wren", "Teal"))
+      == CommandResult { exit_code: 1, stderr: "lockflight: two boats are named Teal\n" }
+    expect run_command("-", input: "").exit_code == 1
+  })
+}
+
+test "a missing file or a wrong command line exits with 2" with scenarios {
+  with_tool(() => {
+    expect run_command("none.json") == CommandResult {
+      exit_code: 2,
+      stderr: "lockflight: \"none.json\": no such file or folder\n",
+    }
+
+    expect run_command("").exit_code == 2
+    expect run_command("day.json --nope").exit_code == 2
+  })
+}

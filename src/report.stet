@@ -1,0 +1,149 @@
+// The day's report, as plain text.
+
+import unicode { Align }
+import ./clock
+import ./day { Day }
+import ./plan { Thousandths }
+import ./water { Basin, starting_litres }
+
+// Totals are i128s, since a flight may have any number of pounds.
+fn cubic_metres(litres: i128) -> Text {
+  whole = "{litres / 1000}".with_commas()
+  "{whole}.{Int(litres % 1000).zero_pad(3)}"
+}
+
+// Rounds down, so that a pound never looks deeper than it is.
+fn depth(basin: Basin, litres: Int) -> Text {
+  Thousandths.units(litres / basin.stage.pound.area_m2).text()
+}
+
+// A table whose first columns are words, and whose others are figures. With no rows, it's left out.
+fn section(title: Str, headings: [Str], word_columns: Int, rows: [List<Text>]) -> Text {
+  if rows.is_empty() { return "" }
+
+  alignments = List.filled_by(headings.size, at => {
+    if at < word_columns { Align.left } else { Align.right }
+  })
+
+  var lines: List<List<Text>> = [headings.map(heading => Text(heading))]
+  lines.extend(rows)
+  "\n{title}\n{unicode.format_table(lines, alignments)}"
+}
+
+type LockUse { boats: Int = 0, fills: Int = 0, fills_alone: Int = 0, empties_alone: Int = 0 }
+
+fn lock_uses(day: Day) -> List<LockUse> {
+  var uses = List.filled(day.water.basins.size, LockUse {})
+  for operation in day.operations {
+    edit lock = uses[operation.at]
+    if operation.action is :fill { lock.fills += 1 }
+
+    match (operation.boat, operation.action) {
+      (some(_), _) => lock.boats += 1
+      (none, :fill) => lock.fills_alone += 1
+      (none, :empty) => lock.empties_alone += 1
+    }
+  }
+
+  uses
+}
+
+fn summary(day: Day) -> Text {
+  finished = day.voyages.count(voyage => voyage.place is :finished(_))
+  delayed = day.voyages.filter(voyage => not voyage.delays.is_empty())
+  minutes = delayed.sum(voyage => voyage.minutes_delayed())
+  fills = day.operations.filter(operation => operation.action is :fill)
+  drawn = fills.map(fill => (fill.at, i128(day.water.basins[fill.at].stage.lock.litres())))
+  from_top = drawn.sum(((at, litres)) => if at == 0 { litres } else { 0 })
+  """
+    Boats: {finished} finished, {day.voyages.size - finished} stranded
+    Water used: {cubic_metres(drawn.sum(((_, litres)) => litres))} m³ in {fills.size.with_noun("fill", "fills")}, of which {cubic_metres(from_top)} m³ came from the top pound
+    Delays for water: {minutes.with_noun("minute", "minutes")}, for {delayed.size.with_noun("boat", "boats")}
+
+    """
+}
+
+fn passages(day: Day) -> Text {
+  rows = day.voyages.map(voyage => {
+    arrived = voyage.boat.arrives.minute
+    (finished, passage) = match voyage.place {
+      :finished(minute) => (clock.format(minute), "{minute - arrived}")
+      else => (Text("stranded"), Text("-"))
+    }
+
+    var row: List<Text> = [
+      voyage.boat.name,
+      voyage.boat.heading.name,
+      clock.format(arrived),
+      finished,
+      passage,
+    ]
+    row + ["{voyage.moving}", "{voyage.queueing}", "{voyage.minutes_delayed()}"]
+  })
+
+  headings = [
+    "Boat", "Heading", "Arrived", "Finished", "Passage", "Moving", "Queueing", "For water",
+  ]
+  section("Passages (minutes)", headings, 4, rows)
+}
+
+fn locks(day: Day) -> Text {
+  var rows = List<List<Text>>()
+  for at, counts in lock_uses(day) {
+    lock = day.water.basins[at].stage.lock
+    rows.push([
+      lock.name,
+      "{counts.boats}",
+      "{counts.fills}",
+      "{counts.fills_alone}",
+      "{counts.empties_alone}",
+      cubic_metres(counts.fills * lock.litres()),
+    ])
+  }
+
+  headings = ["Lock", "Boats", "Fills", "Fills, no boat", "Empties, no boat", "Used m³"]
+  section("Locks", headings, 1, rows)
+}
+
+fn pounds(day: Day) -> Text {
+  var rows = List<List<Text>>()
+  for basin in day.water.basins {
+    pound = basin.stage.pound
+    rows.push([
+      pound.name,
+      pound.min_depth_m.text(),
+      pound.start_depth_m.text(),
+      depth(basin, basin.lowest),
+      depth(basin, basin.in_pound),
+      cubic_metres(pound.litres_per_minute() * day.water.minutes),
+      cubic_metres(basin.spilled),
+    ])
+  }
+
+  headings = ["Pound", "Minimum", "Start", "Lowest", "End", "Inflow m³", "Spilled m³"]
+  section("Pounds (depths in metres)", headings, 1, rows)
+}
+
+fn balance(day: Day) -> Text {
+  basins = day.water.basins
+  at_start = basins.sum(basin => i128(starting_litres(basin.stage)))
+  inflow = basins.sum(basin => i128(basin.stage.pound.litres_per_minute() * day.water.minutes))
+  at_end = basins.sum(basin => i128(basin.stored()))
+  spilled = basins.sum(basin => i128(basin.spilled))
+  section("Water balance", ["", "In m³", "Out m³"], 1, [
+    ["Stored at opening", cubic_metres(at_start)],
+    ["Inflow", cubic_metres(inflow)],
+    ["Stored at closing", "", cubic_metres(at_end)],
+    ["Spilled", "", cubic_metres(spilled)],
+    ["Passed downstream", "", cubic_metres(day.water.downstream)],
+    [
+      "Total",
+      cubic_metres(at_start + inflow),
+      cubic_metres(at_end + spilled + day.water.downstream),
+    ],
+  ])
+}
+
+pub fn report(day: Day) -> Text {
+  summary(day) + passages(day) + locks(day) + pounds(day) + balance(day)
+}
