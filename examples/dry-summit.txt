@@ -1,6 +1,7 @@
 Boats: 3 finished, 3 stranded
-Water used: 1,210.000 m³ in 10 fills, of which 360.000 m³ came from the top pound
-Delays for water: 1,005 minutes, for 4 boats
+Water used: 1,210.000 m³ in 10 fills
+Drawn from the top pound: 360.000 m³
+Waits for water: 1,005 minutes, by 4 boats
 
 Passages (minutes)
 Boat        Heading  Arrived  Finished  Passage  Moving  Queueing  For water
@@ -10,6 +11,20 @@ Otter       down     09:00    10:14          74      61        13          0
 Moorhen     up       10:30    stranded        -      29         0        421
 Teal        up       11:00    stranded        -      29         5        386
 Wren        up       15:00    stranded        -      29         5        146
+
+Waits for water
+Boat     Pound       Cause                      From   Until  Minutes
+Heron    Mill Pound  too low to fill Deep Lock  08:54  09:19       25
+Heron    Summit      too low to fill Top Lock   09:38  10:05       27
+Moorhen  Mill Pound  too low to fill Deep Lock  10:59  18:00      421
+Teal     Mill Pound  too low to fill Deep Lock  11:34  18:00      386
+Wren     Mill Pound  too low to fill Deep Lock  15:34  18:00      146
+
+Stranded
+Boat     At closing
+Moorhen  Mill Pound is too low to fill Deep Lock, by 64.050 m³
+Teal     Mill Pound is too low to fill Deep Lock, by 64.050 m³
+Wren     Mill Pound is too low to fill Deep Lock, by 64.050 m³
 
 Locks
 Lock         Boats  Fills  Fills, no boat  Empties, no boat  Used m³

@@ -4,6 +4,7 @@ import unicode { Align }
 import ./clock
 import ./day { Day }
 import ./plan { Thousandths }
+import ./voyage { Shortage, Voyage }
 import ./water { Basin, starting_litres }
 
 // Totals are i128s, since a flight may have any number of pounds.
@@ -50,15 +51,16 @@ fn lock_uses(day: Day) -> List<LockUse> {
 
 fn summary(day: Day) -> Text {
   finished = day.voyages.count(voyage => voyage.place is :finished(_))
-  delayed = day.voyages.filter(voyage => not voyage.delays.is_empty())
-  minutes = delayed.sum(voyage => voyage.minutes_delayed())
   fills = day.operations.filter(operation => operation.action is :fill)
-  drawn = fills.map(fill => (fill.at, i128(day.water.basins[fill.at].stage.lock.litres())))
-  from_top = drawn.sum(((at, litres)) => if at == 0 { litres } else { 0 })
+  used = fills.sum(fill => i128(day.water.basins[fill.at].stage.lock.litres()))
+  from_top = fills.count(fill => fill.at == 0) * day.water.basins[0].stage.lock.litres()
+  delayed = day.voyages.count(voyage => not voyage.delays.is_empty())
+  minutes = day.voyages.sum(voyage => voyage.minutes_delayed())
   """
     Boats: {finished} finished, {day.voyages.size - finished} stranded
-    Water used: {cubic_metres(drawn.sum(((_, litres)) => litres))} m³ in {fills.size.with_noun("fill", "fills")}, of which {cubic_metres(from_top)} m³ came from the top pound
-    Delays for water: {minutes.with_noun("minute", "minutes")}, for {delayed.size.with_noun("boat", "boats")}
+    Water used: {cubic_metres(used)} m³ in {fills.size.with_noun("fill", "fills")}
+    Drawn from the top pound: {cubic_metres(from_top)} m³
+    Waits for water: {minutes.with_noun("minute", "minutes")}, by {delayed.with_noun("boat", "boats")}
 
     """
 }
@@ -85,6 +87,65 @@ fn passages(day: Day) -> Text {
     "Boat", "Heading", "Arrived", "Finished", "Passage", "Moving", "Queueing", "For water",
   ]
   section("Passages (minutes)", headings, 4, rows)
+}
+
+fn cause(shortage: Shortage, basins: [Basin]) -> Text {
+  match shortage.need {
+    :fill => "too low to fill {basins[shortage.at].stage.lock.name}"
+    :entry => "too shallow to enter"
+  }
+}
+
+fn water_waits(day: Day) -> Text {
+  var rows = List<List<Text>>()
+  for voyage in day.voyages {
+    for delay in voyage.delays {
+      rows.push([
+        voyage.boat.name,
+        day.water.basins[delay.shortage.at].stage.pound.name,
+        cause(delay.shortage, day.water.basins),
+        clock.format(delay.from),
+        clock.format(delay.until),
+        "{delay.until - delay.from}",
+      ])
+    }
+  }
+
+  section("Waits for water", ["Boat", "Pound", "Cause", "From", "Until", "Minutes"], 5, rows)
+}
+
+fn describe_shortage(shortage: Shortage, basins: [Basin]) -> Text {
+  basin = basins[shortage.at]
+  pound = basin.stage.pound
+  extent = match shortage.need {
+    :entry => "by {cubic_metres(pound.min_litres() - basin.in_pound)} m³"
+    :fill if basin.can_ever_fill() => "by {cubic_metres(basin.shortfall())} m³"
+    :fill => "even at its overflow level"
+  }
+
+  "{pound.name} is {cause(shortage, basins)}, {extent}"
+}
+
+// Returns none for a boat that finished.
+fn why_stranded(voyage: Voyage, basins: [Basin]) -> Text? {
+  if voyage.shortage(basins) is some(shortage) { return describe_shortage(shortage, basins) }
+
+  match voyage.place {
+    :expected => "arrives after closing"
+    :outside_pound(at) | :cruising(at, _) => "still crossing {basins[at].stage.pound.name}"
+    :outside_lock(at) => "still queueing at {basins[at].stage.lock.name}"
+    :in_lock(at, _) => "still in {basins[at].stage.lock.name}"
+    :finished(_) => none
+  }
+}
+
+fn stranded(day: Day) -> Text {
+  var rows = List<List<Text>>()
+  for voyage in day.voyages {
+    if why_stranded(voyage, day.water.basins) is some(why) { rows.push([voyage.boat.name, why]) }
+  }
+
+  section("Stranded", ["Boat", "At closing"], 2, rows)
 }
 
 fn locks(day: Day) -> Text {
@@ -145,5 +206,11 @@ fn balance(day: Day) -> Text {
 }
 
 pub fn report(day: Day) -> Text {
-  summary(day) + passages(day) + locks(day) + pounds(day) + balance(day)
+  summary(day)
+    + passages(day)
+    + water_waits(day)
+    + stranded(day)
+    + locks(day)
+    + pounds(day)
+    + balance(day)
 }

@@ -38,6 +38,10 @@ pub fn Basin.shortfall(self) -> Int {
   max(@stage.pound.min_litres() + @stage.lock.litres() - @in_pound, 0)
 }
 
+pub fn Basin.can_ever_fill(self) -> Bool {
+  @stage.pound.overflow_litres() - @stage.lock.litres() >= @stage.pound.min_litres()
+}
+
 fn Basin.receive(edit self, litres: Int) {
   require litres >= 0
 
