@@ -9,6 +9,7 @@ import ./report
 // the delays.
 data Options {
   file: cli.FileOrDash,  // the flight and its boats, in JSON, or - for standard input
+  timeline: Bool,        // also list every filling and emptying
 }
 
 Options is cli.Cli { file as "FILE" }
@@ -31,7 +32,10 @@ fn main() -> u8 {
   }
 
   day = simulate_day(day_plan)
-  io.with_stdout(add => add(report.report(day))) catch e {
+  var text = report.report(day)
+  if options.timeline { text += report.timeline(day) }
+
+  io.with_stdout(add => add(text)) catch e {
     return io.report(lost_output, "lockflight: the report is incomplete: {e}")
   }
 

@@ -16,6 +16,22 @@ test "the example, from a file or from standard input" with scenarios {
   })
 }
 
+test "--timeline adds the locks' operations" with scenarios {
+  first_operations = """
+    Timeline
+    Start  Lock         Action  Boat        Minutes
+    08:05  Top Lock     fill    (no boat)         5
+    08:10  Top Lock     empty   Kingfisher        9
+    08:20  Bottom Lock  empty   (no boat)         5
+    08:25  Bottom Lock  fill    Heron             9
+    """
+
+  with_tool(() => {
+    output = run_command("day.json --timeline").stdout
+    expect output.starts_with("{example_report}\n{first_operations}")
+  })
+}
+
 test "a mistake in the plan exits with 1" with scenarios {
   with_tool(() => {
     expect run_command("-", input: example.replace("900", "0")) == CommandResult {

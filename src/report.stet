@@ -214,3 +214,19 @@ pub fn report(day: Day) -> Text {
     + pounds(day)
     + balance(day)
 }
+
+pub fn timeline(day: Day) -> Text {
+  var rows = List<List<Text>>()
+  for operation in day.operations {
+    lock = day.water.basins[operation.at].stage.lock
+    rows.push([
+      clock.format(operation.from),
+      lock.name,
+      operation.action.name,
+      if operation.boat is some(index) { day.voyages[index].boat.name } else { "(no boat)" },
+      "{operation.until - operation.from}",
+    ])
+  }
+
+  section("Timeline", ["Start", "Lock", "Action", "Boat", "Minutes"], 4, rows)
+}
