@@ -1,0 +1,288 @@
+// Compares whole days with a plain model, which is written from the README's rules and shares no
+// code with the program. It gives each boat a route, and each lock two real queues.
+
+import random
+import ./clock { ClockTime }
+import ./day { simulate_day }
+import ./plan { Boat, Lock, Plan, Pound, Stage, Tenths, Thousandths }
+import ./report { report }
+
+type Leg = pound(Int) | lock(Int)
+
+type ModelBoat {
+  boat: Boat,
+  route: List<Leg>,  // What it hasn't begun yet.
+  free_at: Int,      // When it arrives, or ends the leg that it's on.
+  is_in_queue: Bool = false,
+  finished: Int? = none,
+  moving: Int = 0,
+  queueing: Int = 0,
+  waits: List<(Int, Int)> = [],  // Each minute spent waiting for water, and the pound.
+}
+
+type ModelStage {
+  water: Int,
+  lowest: Int,
+  is_full: Bool,
+  spilled: Int = 0,
+  used: Int = 0,
+  free_at: Int = 0,
+  is_emptying: Bool = false,
+  above: List<Int> = [],
+  below: List<Int> = [],
+}
+
+type Model { plan: Plan, stages: List<ModelStage>, boats: List<ModelBoat>, downstream: Int = 0 }
+
+fn litres(pound: Pound, depth: Thousandths) -> Int { pound.area_m2 * depth.units }
+
+fn Model.new(plan: Plan) -> Model {
+  stages = plan.flight.map(stage => {
+    water = litres(stage.pound, stage.pound.start_depth_m)
+    ModelStage { water, lowest: water, is_full: stage.lock.starts == :full }
+  })
+
+  var down = List<Leg>()
+  for at in 0..stages.size { down += [:pound(at), :lock(at)] }
+
+  boats = plan.boats.sorted_by(boat => boat.arrives.minute).map(boat => ModelBoat {
+    boat,
+    route: if boat.heading == :down { down } else { down.reversed() },
+    free_at: boat.arrives.minute,
+  })
+
+  Model { plan, stages, boats }
+}
+
+fn Model.pour(edit self, at: Int, amount: Int) {
+  if at == @stages.size {
+    @downstream += amount
+    return
+  }
+
+  pound = @plan.flight[at].pound
+  edit stage = @stages[at]
+  stage.water += amount
+  excess = max(stage.water - litres(pound, pound.overflow_depth_m), 0)
+  stage.water -= excess
+  stage.spilled += excess
+}
+
+fn Model.spare(self, at: Int) -> Int {
+  @stages[at].water - litres(@plan.flight[at].pound, @plan.flight[at].pound.min_depth_m)
+}
+
+fn Model.move_boat(edit self, index: Int, now: Int) {
+  var boat = @boats[index]
+  while boat.free_at <= now and boat.finished is none and not boat.is_in_queue {
+    match boat.route.first() {
+      none => boat.finished = now
+      some(:pound(at)) if @spare(at) < 0 => break
+      some(:pound(at)) => {
+        boat.free_at = now + @plan.flight[at].pound.cruise_minutes
+        _ = boat.route.remove(0)
+      }
+      some(:lock(at)) => {
+        boat.is_in_queue = true
+        edit queue = if boat.boat.heading == :down { @stages[at].above } else { @stages[at].below }
+        queue.push(index)
+      }
+    }
+  }
+
+  @boats[index] = boat
+}
+
+// Returns true if boats want the lock, and it stands idle for lack of water.
+fn Model.work_lock(edit self, at: Int, now: Int) -> Bool {
+  lock = @plan.flight[at].lock
+  has_water = @spare(at) >= lock.volume_m3.units
+  edit stage = @stages[at]
+  if stage.free_at > now or (stage.above + stage.below).is_empty() { return false }
+
+  if stage.is_full {
+    stage.is_emptying = true
+    stage.free_at = now + lock.empty_minutes
+  } else {
+    if not has_water { return true }
+    stage.water -= lock.volume_m3.units
+    stage.used += lock.volume_m3.units
+    stage.lowest = min(stage.lowest, stage.water)
+    stage.is_full = true
+    stage.free_at = now + lock.fill_minutes
+  }
+
+  edit queue = if stage.is_emptying { stage.above } else { stage.below }
+  if not queue.is_empty() {
+    stage.free_at += lock.handling_minutes
+    edit boat = @boats[queue.remove(0)]
+    boat.free_at = stage.free_at
+    boat.is_in_queue = false
+    _ = boat.route.remove(0)
+  }
+
+  false
+}
+
+fn Model.run(edit self) {
+  (opens, closes) = (@plan.opens.minute, @plan.closes.minute)
+  for edit boat in @boats { boat.queueing = max(opens - boat.free_at, 0) }
+
+  for now in opens..=closes {
+    for at in 0..@stages.size {
+      if not @stages[at].is_emptying or @stages[at].free_at != now { continue }
+      @stages[at].is_emptying = false
+      @stages[at].is_full = false
+      @pour(at + 1, @plan.flight[at].lock.volume_m3.units)
+    }
+
+    for index in 0..@boats.size { @move_boat(index, now) }
+    if now == closes { return }
+
+    var is_dry = List<Bool>()
+    for at in 0..@stages.size { is_dry.push(@work_lock(at, now)) }
+
+    for edit boat in @boats {
+      if boat.boat.arrives.minute > now or boat.finished is not none { continue }
+      if boat.free_at > now {
+        boat.moving += 1
+        continue
+      }
+
+      match boat.route[0] {
+        :lock(at) if not is_dry[at] => boat.queueing += 1
+        :lock(at) | :pound(at) => boat.waits.push((now, at))
+      }
+    }
+
+    for at in 0..@stages.size {
+      @pour(at, @plan.flight[at].pound.inflow_l_per_s.units * 60 / 10)
+    }
+  }
+}
+
+// Small pounds and round figures, so that shortages, spills, ties and exact fits are all common.
+fn random_plan(seed: u64) -> Plan {
+  var rng = random.new(seed), flight = List<Stage>(), boats = List<Boat>()
+  for at in 0..=rng.below(4) {
+    pound = Pound {
+      name: "P{at}",
+      area_m2: 500 * (1 + rng.below(3)),
+      start_depth_m: Thousandths.units(950 + 50 * rng.below(12)),
+      min_depth_m: 1,
+      overflow_depth_m: 1.5,
+      inflow_l_per_s: Tenths.units([0, 7, 500, 2500][rng.below(4)]),
+      cruise_minutes: 4 * rng.below(3),
+    }
+
+    lock = Lock {
+      name: "L{at}",
+      volume_m3: Thousandths.units([25_000, 50_000, 75_001, 300_000][rng.below(4)]),
+      starts: if rng.below(2) == 0 { :empty } else { :full },
+      fill_minutes: 1 + rng.below(5),
+      empty_minutes: 1 + rng.below(5),
+      handling_minutes: rng.below(3),
+    }
+
+    flight.push(Stage { pound, lock })
+  }
+
+  for index in 0..rng.below(12) {
+    heading = [plan.Heading.up, :down][rng.below(2)]
+    boats.push(Boat { name: "B{index}", arrives: ClockTime { minute: 5 * rng.below(20) }, heading })
+  }
+
+  opens = ClockTime { minute: rng.below(20) }
+  Plan { opens, closes: ClockTime { minute: 60 + rng.below(240) }, flight, boats }
+}
+
+fn modelled(plan: Plan) -> Model {
+  var model = Model.new(plan)
+  model.run()
+  model
+}
+
+test "the boats and the water end up as in the model" (seed: u64) {
+  (day, model) = (simulate_day(random_plan(seed)), modelled(random_plan(seed)))
+  expect day.water.downstream == model.downstream
+  expect day.water.basins.map(b => (b.in_pound, b.lowest, b.spilled, b.is_lock_full))
+    == model.stages.map(s => (s.water, s.lowest, s.spilled, s.is_full))
+
+  expect day.voyages.size == model.boats.size
+  for index, voyage in day.voyages {
+    var waits = List<(Int, Int)>()
+    for delay in voyage.delays {
+      for minute in delay.from..delay.until { waits.push((minute, delay.shortage.at)) }
+    }
+
+    finished: Int? = if voyage.place is :finished(minute) { minute } else { none }
+    boat = model.boats[index]
+    expect (voyage.boat, finished, voyage.moving, voyage.queueing, waits)
+      == (boat.boat, boat.finished, boat.moving, boat.queueing, boat.waits)
+  }
+}
+
+// The figures with three decimal places, in thousandths, on the first line that starts this way.
+fn figures(text: Str, start: Str) -> List<Int> {
+  line = text.lines().first_where(line => line.starts_with(start)) else panic("no line for {start}")
+  line.words()
+    .list()
+    .filter(word => word.contains("."))
+    .map(word => word.replace(",", "").replace(".", "").to_int() else panic("not a figure"))
+}
+
+test "the report prints the model's water, and it adds up" (seed: u64) {
+  model = modelled(random_plan(seed))
+  text = report(simulate_day(model.plan))
+  var stored = 0
+  for at, stage in model.stages {
+    Stage { pound, lock } = model.plan.flight[at]
+    stored += stage.water + if stage.is_full { lock.volume_m3.units } else { 0 }
+    expect figures(text, lock.name) == [stage.used]
+
+    [_, _, lowest, end, _, spilled] = figures(text, pound.name) else panic("six figures")
+    expect (lowest, end, spilled)
+      == (stage.lowest / pound.area_m2, stage.water / pound.area_m2, stage.spilled)
+  }
+
+  spilled = model.stages.sum(stage => stage.spilled)
+  total = stored + spilled + model.downstream
+  expect figures(text, "Water used") == [model.stages.sum(stage => stage.used)]
+  expect figures(text, "Drawn from the top pound") == [model.stages[0].used]
+  expect figures(text, "Stored at closing") == [stored]
+  expect figures(text, "Spilled") == [spilled]
+  expect figures(text, "Passed downstream") == [model.downstream]
+  expect figures(text, "Stored at opening")[0] + figures(text, "Inflow")[0] == total
+  expect figures(text, "Total") == [total, total]
+}
+
+test "each lock fills and empties by turns, and never does two things at once" (seed: u64) {
+  day = simulate_day(random_plan(seed))
+  for at, basin in day.water.basins {
+    var is_full = basin.stage.lock.starts == :full, free_at = 0
+    for operation in day.operations.filter(operation => operation.at == at) {
+      expect operation.from >= free_at and (operation.action == :empty) == is_full
+      if operation.boat is some(index) {
+        expect (day.voyages[index].boat.heading == :down) == is_full
+      }
+
+      is_full = not is_full
+      free_at = operation.until
+    }
+  }
+}
+
+test "no boat is overtaken, and each one's times add up" (seed: u64) {
+  day_plan = random_plan(seed)
+  voyages = simulate_day(day_plan).voyages
+  for index, voyage in voyages {
+    end = if voyage.place is :finished(minute) { minute } else { day_plan.closes.minute }
+    expect voyage.moving + voyage.queueing + voyage.minutes_delayed()
+      == max(end - voyage.boat.arrives.minute, 0)
+
+    if voyage.place is not :finished(_) { continue }
+    for earlier in voyages[..index].filter(other => other.boat.heading == voyage.boat.heading) {
+      expect earlier.place is :finished(minute) and minute <= end
+    }
+  }
+}
