@@ -23,6 +23,8 @@ pub type Day {
   under_way: List<Operation?>,                    // For each lock.
 }
 
+spec fn Day.boats(self) -> [Boat] { @voyages.map(voyage => voyage.boat) }
+
 // The first boat that's waiting on each side of a lock.
 data Waiting { above: Size? = none, below: Size? = none }
 
@@ -64,6 +66,8 @@ fn Day.find_waiting(self) -> List<Waiting> {
 // A fill takes its water as it starts, and an emptying releases it as it ends, so a pound is never
 // credited with water that may not be there.
 fn Day.start_operations(edit self, now: Int) {
+  claim @boats() == (old self).boats() and @water.minutes == old @water.minutes
+
   for at, waiting in @find_waiting() {
     if @under_way[at] is not none { continue }
 
@@ -80,6 +84,8 @@ fn Day.start_operations(edit self, now: Int) {
 }
 
 fn Day.catch_up(edit self, now: Int) {
+  claim @boats() == (old self).boats() and @water.minutes == old @water.minutes
+
   for at in 0..@under_way.size {
     if @under_way[at] is some(operation) and operation.until <= now {
       if operation.action is :empty { @water.empty(at) }
@@ -91,12 +97,23 @@ fn Day.catch_up(edit self, now: Int) {
 }
 
 fn Day.spend_minute(edit self, now: Int) {
+  claim @boats() == (old self).boats() and @water.minutes == old @water.minutes + 1
+
   for edit voyage in @voyages { voyage.spend_minute(now, @water.basins) }
   @water.flow_for_a_minute()
 }
 
 // Returns the day as it stands at closing time.
 pub fn simulate_day(plan: Plan) -> Day {
+  claim terminates
+
+  // The water's own claims are about this flight, for the whole of this day.
+  claim result.water.basins.map(basin => basin.stage) == plan.flight
+  claim result.water.minutes == plan.closes.minute - plan.opens.minute
+
+  // No boat is lost or counted twice.
+  claim is_permutation(result.boats(), plan.boats)
+
   arrivals = plan.boats.sorted_by(boat => boat.arrives.minute)
   var day = Day {
     water: Water.new(plan.flight),
@@ -105,6 +122,9 @@ pub fn simulate_day(plan: Plan) -> Day {
   }
 
   for now in plan.opens.minute..plan.closes.minute {
+    invariant day.water.minutes == now - plan.opens.minute
+    invariant day.boats() == arrivals
+
     day.catch_up(now)
     day.start_operations(now)
     day.spend_minute(now)

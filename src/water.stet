@@ -14,7 +14,7 @@ pub type Basin {
   claim @lowest <= @in_pound <= @stage.pound.overflow_litres()
   claim @spilled >= 0
 
-  // A pound never falls below its minimum, and one that starts below it never falls at all.
+  // A pound never falls below its minimum, or below its start if that is lower.
   claim @lowest >= min(@stage.pound.min_litres(), @stage.pound.start_litres())
 
 // What a pound and its lock hold when the day starts.
