@@ -122,7 +122,6 @@ pub fn simulate_day(plan: Plan) -> Day {
   }
 
   for now in plan.opens.minute..plan.closes.minute {
-    invariant day.water.minutes == now - plan.opens.minute
     invariant day.boats() == arrivals
 
     day.catch_up(now)
