@@ -1,0 +1,51 @@
+#!/bin/sh
+# Runs the built program, $PROGRAM, on a large day, on the largest amounts, and with a full disk.
+set -eu
+
+expect_line() {
+  grep -qE -- "$1" out || { echo "expected '$1' in: $(head -n 4 out)"; exit 1; }
+}
+
+expect_balance() {
+  awk '/^Total / { same = ($2 "" == $3 "") } END { exit !same }' out ||
+    { echo "the water doesn't add up: $(grep '^Total ' out)"; exit 1; }
+}
+
+# Usage: plan LOCKS BOATS POUND_FIELDS LOCK_FIELDS. The boats come all day, and alternate in heading.
+plan() {
+  awk -v locks="$1" -v boats="$2" -v pound="$3" -v lock="$4" 'BEGIN {
+    printf "{\"flight\": ["
+    for (n = 0; n < locks; n++)
+      printf "%s{\"pound\": {\"name\": \"P%d\", %s}, \"lock\": {\"name\": \"L%d\", %s}}\n",
+        (n ? "," : ""), n, pound, n, lock
+    printf "], \"boats\": ["
+    for (n = 0; n < boats; n++)
+      printf "%s{\"name\": \"B%d\", \"arrives\": \"%d:%02d\", \"heading\": \"%s\"}\n",
+        (n ? "," : ""), n, n / 60 % 24, n % 60, (n % 2 ? "up" : "down")
+    print "]}"
+  }'
+}
+
+# Far more boats than the locks can pass, or than there's water for.
+plan 100 10000 \
+  '"area_m2": 900, "start_depth_m": 1.3, "min_depth_m": 1.2, "overflow_depth_m": 1.4, "inflow_l_per_s": 40' \
+  '"volume_m3": 100' > busy.json
+"$PROGRAM" busy.json --timeline > out
+expect_line '^Boats: [0-9]+ finished, [0-9]+ stranded$'
+[ "$(grep -cE '^B[0-9]+ +(up|down) ' out)" = 10000 ]
+expect_balance
+
+# Every amount at its limit, read from a pipe.
+plan 1000 1000 \
+  '"area_m2": 100000000, "start_depth_m": 100, "min_depth_m": 0, "overflow_depth_m": 100, "inflow_l_per_s": 10000000' \
+  '"volume_m3": 1000000, "fill_minutes": 1, "empty_minutes": 1, "handling_minutes": 0' |
+  "$PROGRAM" - > out
+expect_line '^Total +10,864,000,000,000\.000 '
+expect_balance
+
+# A report that can't be written is a failure.
+if [ -c /dev/full ]; then
+  code=0
+  "$PROGRAM" busy.json > /dev/full 2> err || code=$?
+  [ "$code" = 3 ]
+fi
