@@ -18,3 +18,16 @@
 5. No boat is overtaken by one that's going the same way.
 6. Every boat is reported once, as finished or stranded, and its times add up.
 7. The run always ends.
+
+## Other rules
+- Boats are listed in order of arrival, and those that arrive together keep the file's order.
+- The starting depths are those at opening. A boat that comes earlier counts as queueing until then,
+  and one that comes after closing is stranded.
+- Queueing includes the time that a lock takes to turn. While a lock stands empty for lack of water,
+  every boat at it, on either side, counts as waiting for water.
+- Work goes on until closing, and stops where it is. A lock that's filling or emptying then counts as
+  holding its lockful.
+- Depths in the report are rounded down to a millimetre. Volumes are exact.
+- An unknown field in the plan is refused, so that a misspelling can't pass for a default.
+- Nobody plans ahead. A full lock is emptied for a boat below even if it can't then be filled, and
+  water is never run down through a lock just to top up a pound.
