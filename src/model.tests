@@ -7,20 +7,21 @@ import ./day { simulate_day }
 import ./plan { Boat, Lock, Plan, Pound, Stage, Tenths, Thousandths }
 import ./report { report }
 
-type Leg = pound(Int) | lock(Int)
+pub type Leg = pound(Int) | lock(Int)
 
-type ModelBoat {
+pub data ModelBoat {
   boat: Boat,
   route: List<Leg>,  // What it hasn't begun yet.
+  leg: Leg? = none,  // The last one that it began.
   free_at: Int,      // When it arrives, or ends the leg that it's on.
   is_in_queue: Bool = false,
   finished: Int? = none,
   moving: Int = 0,
   queueing: Int = 0,
-  waits: List<(Int, Int)> = [],  // Each minute spent waiting for water, and the pound.
+  waits: List<(Int, Leg)> = [],  // Each minute spent waiting for water, and the leg that lacked it.
 }
 
-type ModelStage {
+pub data ModelStage {
   water: Int,
   lowest: Int,
   is_full: Bool,
@@ -32,9 +33,17 @@ type ModelStage {
   below: List<Int> = [],
 }
 
-type Model { plan: Plan, stages: List<ModelStage>, boats: List<ModelBoat>, downstream: Int = 0 }
+pub data ModelJob { start: Int, end: Int, at: Int, is_fill: Bool, boat: Text? }
 
-fn litres(pound: Pound, depth: Thousandths) -> Int { pound.area_m2 * depth.units }
+pub data Model {
+  plan: Plan,
+  stages: List<ModelStage>,
+  boats: List<ModelBoat>,
+  jobs: List<ModelJob> = [],
+  downstream: Int = 0,
+}
+
+pub fn litres(pound: Pound, depth: Thousandths) -> Int { pound.area_m2 * depth.units }
 
 fn Model.new(plan: Plan) -> Model {
   stages = plan.flight.map(stage => {
@@ -68,7 +77,7 @@ fn Model.pour(edit self, at: Int, amount: Int) {
   stage.spilled += excess
 }
 
-fn Model.spare(self, at: Int) -> Int {
+pub fn Model.spare(self, at: Int) -> Int {
   @stages[at].water - litres(@plan.flight[at].pound, @plan.flight[at].pound.min_depth_m)
 }
 
@@ -80,7 +89,7 @@ fn Model.move_boat(edit self, index: Int, now: Int) {
       some(:pound(at)) if @spare(at) < 0 => break
       some(:pound(at)) => {
         boat.free_at = now + @plan.flight[at].pound.cruise_minutes
-        _ = boat.route.remove(0)
+        boat.leg = boat.route.remove(0)
       }
       some(:lock(at)) => {
         boat.is_in_queue = true
@@ -112,15 +121,19 @@ fn Model.work_lock(edit self, at: Int, now: Int) -> Bool {
     stage.free_at = now + lock.fill_minutes
   }
 
+  var carried: Text? = none
   edit queue = if stage.is_emptying { stage.above } else { stage.below }
   if not queue.is_empty() {
     stage.free_at += lock.handling_minutes
     edit boat = @boats[queue.remove(0)]
     boat.free_at = stage.free_at
     boat.is_in_queue = false
-    _ = boat.route.remove(0)
+    boat.leg = boat.route.remove(0)
+    carried = boat.boat.name
   }
 
+  is_fill = not stage.is_emptying
+  @jobs.push(ModelJob { start: now, end: stage.free_at, at, is_fill, boat: carried })
   false
 }
 
@@ -151,7 +164,7 @@ fn Model.run(edit self) {
 
       match boat.route[0] {
         :lock(at) if not is_dry[at] => boat.queueing += 1
-        :lock(at) | :pound(at) => boat.waits.push((now, at))
+        :lock(_) | :pound(_) => boat.waits.push((now, boat.route[0]))
       }
     }
 
@@ -162,7 +175,7 @@ fn Model.run(edit self) {
 }
 
 // Small pounds and round figures, so that shortages, spills, ties and exact fits are all common.
-fn random_plan(seed: u64) -> Plan {
+pub fn random_plan(seed: u64) -> Plan {
   var rng = random.new(seed), flight = List<Stage>(), boats = List<Boat>()
   for at in 0..=rng.below(4) {
     pound = Pound {
@@ -196,7 +209,7 @@ fn random_plan(seed: u64) -> Plan {
   Plan { opens, closes: ClockTime { minute: 60 + rng.below(240) }, flight, boats }
 }
 
-fn modelled(plan: Plan) -> Model {
+pub fn modelled(plan: Plan) -> Model {
   var model = Model.new(plan)
   model.run()
   model
@@ -210,9 +223,11 @@ test "the boats and the water end up as in the model" (seed: u64) {
 
   expect day.voyages.size == model.boats.size
   for index, voyage in day.voyages {
-    var waits = List<(Int, Int)>()
+    var waits = List<(Int, Leg)>()
     for delay in voyage.delays {
-      for minute in delay.from..delay.until { waits.push((minute, delay.shortage.at)) }
+      at = delay.shortage.at
+      leg: Leg = if delay.shortage.need == :fill { :lock(at) } else { :pound(at) }
+      for minute in delay.from..delay.until { waits.push((minute, leg)) }
     }
 
     finished: Int? = if voyage.place is :finished(minute) { minute } else { none }

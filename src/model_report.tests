@@ -1,0 +1,179 @@
+// Compares every word and figure of the report and the timeline with what the model says of the
+// same day. Spacing is left to the example in main.tests.
+
+import ./day { simulate_day }
+import ./model { Leg, Model, ModelBoat, litres, modelled, random_plan }
+import ./report { report, timeline }
+
+fn time(minute: Int) -> Text {
+  "{minute / 600}{minute / 60 % 10}:{minute % 60 / 10}{minute % 10}"
+}
+
+fn thousandths(n: Int) -> Text {
+  "{(n / 1000).with_commas()}.{n / 100 % 10}{n / 10 % 10}{n % 10}"
+}
+
+fn counted(n: Int, noun: Str) -> Text { n.with_noun(noun, "{noun}s") }
+
+fn table_of(title: Str, headings: Str, rows: [Text]) -> List<Text> {
+  if rows.is_empty() { return [] }
+
+  var lines: List<Text> = ["", title, headings]
+  lines.extend(rows)
+  lines
+}
+
+fn summary(model: Model) -> List<Text> {
+  finished = model.boats.count(boat => boat.finished is not none)
+  stranded = model.boats.count(boat => boat.finished is none)
+  used = thousandths(model.stages.sum(stage => stage.used))
+  minutes = counted(model.boats.sum(boat => boat.waits.size), "minute")
+  [
+    "Boats: {finished} finished, {stranded} stranded",
+    "Water used: {used} m³ in {counted(model.jobs.count(job => job.is_fill), "fill")}",
+    "Drawn from the top pound: {thousandths(model.stages[0].used)} m³",
+    "Waits for water: {minutes}, by {counted(model.boats.count(b => b.waits.size > 0), "boat")}",
+  ]
+}
+
+fn passages(model: Model) -> List<Text> {
+  rows = model.boats.map(boat => {
+    arrived = boat.boat.arrives.minute
+    start = "{boat.boat.name} {boat.boat.heading.name} {time(arrived)}"
+    end = if boat.finished is some(at) { "{time(at)} {at - arrived}" } else { Text("stranded -") }
+    "{start} {end} {boat.moving} {boat.queueing} {boat.waits.size}"
+  })
+
+  headings = "Boat Heading Arrived Finished Passage Moving Queueing For water"
+  table_of("Passages (minutes)", headings, rows)
+}
+
+// The pound that keeps a boat from this leg, and how.
+fn blame(model: Model, leg: Leg) -> Text {
+  flight = model.plan.flight
+  match leg {
+    :pound(at) => "{flight[at].pound.name} too shallow to enter"
+    :lock(at) => "{flight[at].pound.name} too low to fill {flight[at].lock.name}"
+  }
+}
+
+fn water_waits(model: Model) -> List<Text> {
+  var rows = List<Text>()
+  for boat in model.boats {
+    for (from, leg) in boat.waits {
+      if boat.waits.has((from - 1, leg)) { continue }
+
+      var until = from
+      while boat.waits.has((until, leg)) { until += 1 }
+      rows.push("{boat.boat.name} {blame(model, leg)} {time(from)} {time(until)} {until - from}")
+    }
+  }
+
+  table_of("Waits for water", "Boat Pound Cause From Until Minutes", rows)
+}
+
+fn at_closing(model: Model, boat: ModelBoat) -> Text {
+  flight = model.plan.flight
+  if boat.free_at > model.plan.closes.minute {
+    return match boat.leg {
+      none => "arrives after closing"
+      some(:pound(at)) => "still crossing {flight[at].pound.name}"
+      some(:lock(at)) => "still in {flight[at].lock.name}"
+    }
+  }
+
+  match boat.route[0] {
+    :pound(at) => {
+      "{flight[at].pound.name} is too shallow to enter, by {thousandths(-model.spare(at))} m³"
+    }
+    :lock(at) => {
+      (pound, lock) = (flight[at].pound, flight[at].lock)
+      short = lock.volume_m3.units - model.spare(at)
+      room = litres(pound, pound.overflow_depth_m) - model.stages[at].water
+      if model.stages[at].is_full or short <= 0 { return "still queueing at {lock.name}" }
+
+      extent = if short > room {
+        Text("even at its overflow level")
+      } else {
+        "by {thousandths(short)} m³"
+      }
+
+      "{pound.name} is too low to fill {lock.name}, {extent}"
+    }
+  }
+}
+
+fn stranded(model: Model) -> List<Text> {
+  boats = model.boats.filter(boat => boat.finished is none)
+  table_of("Stranded", "Boat At closing", boats.map(b => "{b.boat.name} {at_closing(model, b)}"))
+}
+
+fn locks(model: Model) -> List<Text> {
+  var rows = List<Text>()
+  for at, stage in model.stages {
+    jobs = model.jobs.filter(job => job.at == at)
+    alone = jobs.filter(job => job.boat is none)
+    counts = "{jobs.size - alone.size} {jobs.count(job => job.is_fill)}"
+    turns = "{alone.count(job => job.is_fill)} {alone.count(job => not job.is_fill)}"
+    rows.push("{model.plan.flight[at].lock.name} {counts} {turns} {thousandths(stage.used)}")
+  }
+
+  table_of("Locks", "Lock Boats Fills Fills, no boat Empties, no boat Used m³", rows)
+}
+
+fn pounds_and_balance(model: Model) -> List<Text> {
+  seconds = 60 * (model.plan.closes.minute - model.plan.opens.minute)
+  var rows = List<Text>(), at_start = 0, inflows = 0, at_end = 0
+  for at, stage in model.stages {
+    (pound, lock) = (model.plan.flight[at].pound, model.plan.flight[at].lock)
+    inflow = pound.inflow_l_per_s.units * seconds / 10
+    figures = [
+      pound.min_depth_m.units,
+      pound.start_depth_m.units,
+      stage.lowest / pound.area_m2,
+      stage.water / pound.area_m2,
+      inflow,
+      stage.spilled,
+    ]
+    rows.push("{pound.name} {figures.map(n => thousandths(n)).join(" ")}")
+
+    inflows += inflow
+    at_start += litres(pound, pound.start_depth_m)
+      + Int(lock.starts == :full) * lock.volume_m3.units
+    at_end += stage.water + Int(stage.is_full) * lock.volume_m3.units
+  }
+
+  total = thousandths(at_start + inflows)
+  table_of("Pounds (depths in metres)", "Pound Minimum Start Lowest End Inflow m³ Spilled m³", rows)
+    + table_of("Water balance", "In m³ Out m³", [
+      "Stored at opening {thousandths(at_start)}",
+      "Inflow {thousandths(inflows)}",
+      "Stored at closing {thousandths(at_end)}",
+      "Spilled {thousandths(model.stages.sum(stage => stage.spilled))}",
+      "Passed downstream {thousandths(model.downstream)}",
+      "Total {total} {total}",
+    ])
+}
+
+fn jobs(model: Model) -> List<Text> {
+  table_of("Timeline", "Start Lock Action Boat Minutes", model.jobs.map(job => {
+    action = if job.is_fill { "fill" } else { "empty" }
+    lock = model.plan.flight[job.at].lock.name
+    "{time(job.start)} {lock} {action} {job.boat else "(no boat)"} {job.end - job.start}"
+  }))
+}
+
+fn expect_lines(text: Str, expected: [Text]) {
+  lines = text.lines().map(line => line.words().list().join(" "))
+
+  // A line at a time, so that a failure shows just the one that's wrong.
+  for at in 0..max(lines.size, expected.size) { expect lines.get(at) == expected.get(at) }
+}
+
+test "the report and the timeline say just what the model does" (seed: u64) {
+  model = modelled(random_plan(seed))
+  day = simulate_day(model.plan)
+  about_boats = summary(model) + passages(model) + water_waits(model) + stranded(model)
+  expect_lines(report(day), about_boats + locks(model) + pounds_and_balance(model))
+  expect_lines(timeline(day), jobs(model))
+}
