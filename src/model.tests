@@ -209,14 +209,30 @@ pub fn random_plan(seed: u64) -> Plan {
   Plan { opens, closes: ClockTime { minute: 60 + rng.below(240) }, flight, boats }
 }
 
+// Each pound has limits of its own, and the flight closes while boats are still coming and going.
+pub fn uneven_plan(seed: u64) -> Plan {
+  var rng = random.new(~seed), day_plan = random_plan(seed)
+  for edit stage in day_plan.flight {
+    start = stage.pound.start_depth_m.units
+    minimum = start + [-400, -100, -50, 0, 30][rng.below(5)]
+    stage.pound = Pound {
+      ..stage.pound,
+      min_depth_m: Thousandths.units(minimum),
+      overflow_depth_m: Thousandths.units(max(start, minimum) + [0, 100, 600][rng.below(3)]),
+    }
+  }
+
+  Plan { ..day_plan, closes: ClockTime { minute: day_plan.opens.minute + 1 + rng.below(100) } }
+}
+
 pub fn modelled(plan: Plan) -> Model {
   var model = Model.new(plan)
   model.run()
   model
 }
 
-test "the boats and the water end up as in the model" (seed: u64) {
-  (day, model) = (simulate_day(random_plan(seed)), modelled(random_plan(seed)))
+fn expect_as_modelled(day_plan: Plan) {
+  (day, model) = (simulate_day(day_plan), modelled(day_plan))
   expect day.water.downstream == model.downstream
   expect day.water.basins.map(b => (b.in_pound, b.lowest, b.spilled, b.is_lock_full))
     == model.stages.map(s => (s.water, s.lowest, s.spilled, s.is_full))
@@ -235,6 +251,15 @@ test "the boats and the water end up as in the model" (seed: u64) {
     expect (voyage.boat, finished, voyage.moving, voyage.queueing, waits)
       == (boat.boat, boat.finished, boat.moving, boat.queueing, boat.waits)
   }
+}
+
+test "the boats and the water end up as in the model" (seed: u64) {
+  expect_as_modelled(random_plan(seed))
+  expect_as_modelled(uneven_plan(seed))
+}
+
+test "so do they with figures from the ends of their ranges" (day_plan: Plan) {
+  expect_as_modelled(day_plan)
 }
 
 // The figures with three decimal places, in thousandths, on the first line that starts this way.

@@ -2,7 +2,7 @@
 // same day. Spacing is left to the example in main.tests.
 
 import ./day { simulate_day }
-import ./model { Leg, Model, ModelBoat, litres, modelled, random_plan }
+import ./model { Leg, Model, ModelBoat, litres, modelled, random_plan, uneven_plan }
 import ./report { report, timeline }
 
 fn time(minute: Int) -> Text {
@@ -171,7 +171,7 @@ fn expect_lines(text: Str, expected: [Text]) {
 }
 
 test "the report and the timeline say just what the model does" (seed: u64) {
-  model = modelled(random_plan(seed))
+  model = modelled(if each(false, true) { uneven_plan(seed) } else { random_plan(seed) })
   day = simulate_day(model.plan)
   about_boats = summary(model) + passages(model) + water_waits(model) + stranded(model)
   expect_lines(report(day), about_boats + locks(model) + pounds_and_balance(model))

@@ -32,3 +32,56 @@ test "a day with no boats has no tables about them" {
   expect text.starts_with("Boats: 0 finished, 0 stranded\nWater used: 0.000 m³ in 0 fills\n")
   expect not text.contains("Boat ")
 }
+
+// What became of a boat that came at 00:00 to go down through a top lock, which it leaves at 00:10.
+fn fate_below(take low: Stage, closes: Int) -> Text? {
+  day = simulate_day(
+    plan_of([stage("Top", starts: :full), low], [boat("Ann", 0, :down)], 0, closes)
+  )
+  why_stranded(day.voyages[0], day.water.basins)
+}
+
+test "a boat that's stranded lower down is told that pound or lock, and not the top one" {
+  low = stage("Low", cruise: 5)
+  expect fate_below(low, 14) == "still crossing Low Pound"
+  expect fate_below(low, 20) == "still queueing at Low Lock"
+  expect fate_below(low, 30) == "still in Low Lock"
+
+  // The pound has risen by closing, by the top lock's 100 m³, and the shortfall is what's left.
+  expect fate_below(stage("Low", depth: 0.85), 30)
+    == "Low Pound is too shallow to enter, by 50.000 m³"
+  expect fate_below(stage("Low", depth: 0.97), 30)
+    == "Low Pound is too low to fill Low Lock, by 30.000 m³"
+}
+
+test "each wait names its own pound and cause, even if one follows another at once" {
+  // The lower pound gains 6 m³ a minute. It floats Ann after 15, and can fill its lock after 32.
+  flight = [stage("Top", starts: :full), stage("Low", depth: 0.81, inflow: 100)]
+  expect water_waits(simulate_day(plan_of(flight, [boat("Ann", 0, :down)]))) == """
+
+    Waits for water
+    Boat  Pound      Cause                     From   Until  Minutes
+    Ann   Low Pound  too shallow to enter      00:10  00:15        5
+    Ann   Low Pound  too low to fill Low Lock  00:15  00:32       17
+
+    """
+}
+
+test "a boat that arrives after closing counts as stranded" {
+  day = simulate_day(plan_of([stage("Top")], [boat("Ann", 0, :up), boat("Late", 601, :up)]))
+  expect summary(day).starts_with("Boats: 1 finished, 1 stranded\n")
+}
+
+test "the timeline names each boat, in whatever order the plan lists them" {
+  boats = [boat("Cy", 2, :up), boat("Di", 3, :down), boat("Ann", 0, :up), boat("Bob", 1, :down)]
+  expect timeline(simulate_day(plan_of([stage("Top")], boats))) == """
+
+    Timeline
+    Start  Lock      Action  Boat  Minutes
+    00:00  Top Lock  fill    Ann        10
+    00:10  Top Lock  empty   Bob        10
+    00:20  Top Lock  fill    Cy         10
+    00:30  Top Lock  empty   Di         10
+
+    """
+}
