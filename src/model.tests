@@ -234,8 +234,8 @@ pub fn modelled(plan: Plan) -> Model {
 fn expect_as_modelled(day_plan: Plan) {
   (day, model) = (simulate_day(day_plan), modelled(day_plan))
   expect day.water.downstream == model.downstream
-  expect day.water.basins.map(b => (b.in_pound, b.lowest, b.spilled, b.is_lock_full))
-    == model.stages.map(s => (s.water, s.lowest, s.spilled, s.is_full))
+  expect day.water.basins.map(b => (b.in_pound, b.lowest, b.spilled, b.drawn, b.is_lock_full))
+    == model.stages.map(s => (s.water, s.lowest, s.spilled, s.used, s.is_full))
 
   expect day.voyages.size == model.boats.size
   for index, voyage in day.voyages {

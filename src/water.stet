@@ -10,6 +10,10 @@ pub spec fn minimum(pound: Pound) -> Int { litres_at(pound, pound.min_depth_m) }
 pub spec fn brim(pound: Pound) -> Int { litres_at(pound, pound.overflow_depth_m) }
 pub spec fn lockful(lock: Lock) -> Int { lock.volume_m3.units }
 
+pub spec fn first_lockful(lock: Lock) -> Int {
+  if lock.starts is :full { lockful(lock) } else { 0 }
+}
+
 pub spec fn inflow(pound: Pound, minutes: Int) -> Int {
   pound.inflow_l_per_s.units * 60 / 10 * minutes
 }
@@ -24,6 +28,7 @@ pub type Basin {
   pub readonly is_lock_full: Bool,
   pub readonly lowest: Int,  // The least that the pound has held.
   pub readonly spilled: Int = 0,
+  pub readonly drawn: Int = 0,  // All that the lock has taken from the pound.
 }
   claim @lowest <= @in_pound <= brim(@stage.pound)
   claim @spilled >= 0
@@ -46,6 +51,9 @@ fn Basin.new(stage: Stage) -> Basin {
 pub spec fn Basin.in_lock(self) -> Int {
   if @is_lock_full { lockful(@stage.lock) } else { 0 }
 }
+
+// All that the lock has let out below, which is whatever it had or drew and no longer holds.
+pub spec fn Basin.released(self) -> Int { first_lockful(@stage.lock) + @drawn - @in_lock() }
 
 pub fn Basin.stored(self) -> Int {
   claim result == @in_pound + @in_lock()
@@ -81,9 +89,43 @@ pub type Water {
   claim @basins.sum(basin => basin.in_pound + basin.in_lock() + basin.spilled) + @downstream
     == @basins.sum(basin => supplied(basin.stage, @minutes))
 
+  // So it is for each pound alone, whose only other water is what the lock just above it let out.
+  claim every at, basin in @basins {
+    pound = basin.stage.pound
+    basin.in_pound + basin.spilled + basin.drawn
+      == litres_at(pound, pound.start_depth_m) + inflow(pound, @minutes) + from_above(@basins, at)
+  }
+  claim @downstream == from_above(@basins, @basins.size)
+
+  // The flight stays the same, a pound spills only when it's brim full, and `lowest` misses
+  // nothing.
+  claim every method {
+    @basins.size == (old @basins).size and every at, basin in @basins {
+      before = (old @basins)[at]
+      basin.stage == before.stage
+        and basin.lowest == min(before.lowest, basin.in_pound)
+        and basin.spilled >= before.spilled
+        and (basin.spilled == before.spilled or basin.in_pound == brim(basin.stage.pound))
+    }
+  }
+
 pub spec fn supplied(stage: Stage, minutes: Int) -> Int {
-  in_lock = if stage.lock.starts is :full { lockful(stage.lock) } else { 0 }
-  litres_at(stage.pound, stage.pound.start_depth_m) + in_lock + inflow(stage.pound, minutes)
+  litres_at(stage.pound, stage.pound.start_depth_m)
+    + first_lockful(stage.lock)
+    + inflow(stage.pound, minutes)
+}
+
+spec fn from_above(basins: [Basin], at: Int) -> Int {
+  if 1 <= at <= basins.size { basins[at - 1].released() } else { 0 }
+}
+
+// The pound keeps all of this water that fits below its overflow level, and spills the rest.
+pub spec fn has_received(before: Basin, after: Basin, litres: Int) -> Bool {
+  after.in_pound == min(before.in_pound + litres, brim(before.stage.pound))
+    and after.spilled
+      == before.spilled + max(before.in_pound + litres - brim(before.stage.pound), 0)
+    and after.is_lock_full == before.is_lock_full
+    and after.drawn == before.drawn
 }
 
 pub fn Water.new(flight: [Stage]) -> Water {
@@ -91,6 +133,11 @@ pub fn Water.new(flight: [Stage]) -> Water {
 }
 
 pub fn Water.flow_for_a_minute(edit self) {
+  claim @minutes == old @minutes + 1
+  claim every at, basin in @basins {
+    has_received((old @basins)[at], basin, inflow(basin.stage.pound, 1))
+  }
+
   for edit basin in @basins { basin.receive(basin.stage.pound.litres_per_minute()) }
   @minutes += 1
 }
@@ -104,6 +151,11 @@ pub fn Water.try_fill(edit self, at: Size) -> Bool {
   spec left = before.in_pound - lockful(before.stage.lock)
   claim result == (left >= minimum(before.stage.pound))
   claim if result { @basins[at].is_lock_full and @basins[at].in_pound == left }
+  claim if result {
+    @basins[at].drawn == before.drawn + lockful(before.stage.lock)
+  }
+
+  claim every other, basin in @basins { other == at or basin == (old @basins)[other] }
   claim result or self == old self
 
   edit basin = @basins[at]
@@ -117,6 +169,7 @@ fn Basin.draw(edit self) {
   require @shortfall() == 0
 
   @in_pound -= @stage.lock.litres()
+  @drawn += @stage.lock.litres()
   @lowest = min(@lowest, @in_pound)
   @is_lock_full = true
 }
@@ -124,6 +177,18 @@ fn Basin.draw(edit self) {
 // Empties a full lock into the pound below, or downstream from the bottom lock.
 pub fn Water.empty(edit self, at: Size) {
   require at < @basins.size and @basins[at].is_lock_full
+
+  // The lockful goes to the next pound down, and to no other.
+  claim every other, basin in @basins {
+    before = (old @basins)[other]
+    if other == at {
+      not basin.is_lock_full and basin.in_pound == before.in_pound and basin.drawn == before.drawn
+    } else if other == at + 1 {
+      has_received(before, basin, lockful(@basins[at].stage.lock))
+    } else {
+      basin == before
+    }
+  }
 
   litres = @basins[at].stage.lock.litres()
   @basins[at].is_lock_full = false

@@ -12,6 +12,7 @@ test "a lockful goes from the pound above to the pound below, and then downstrea
   water.empty(1)
   expect water.basins.map(basin => basin.in_pound) == [1_300_000, 1_240_000]
   expect water.basins.map(basin => basin.lowest) == [1_300_000, 1_200_000]
+  expect water.basins.map(basin => basin.drawn) == [100_000, 60_000]
   expect water.downstream == 60_000
 }
 
