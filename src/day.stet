@@ -3,7 +3,7 @@
 
 import ./plan { Boat, Lock, Plan }
 import ./voyage { Voyage }
-import ./water { Water }
+import ./water { Water, lockful }
 
 pub type Action = fill | empty
 
@@ -21,6 +21,28 @@ pub type Day {
   pub readonly voyages: List<Voyage>,             // In order of arrival.
   pub readonly operations: List<Operation> = [],  // In the order that they began.
   under_way: List<Operation?>,                    // For each lock.
+}
+  claim @under_way.size == @water.basins.size
+  claim every operation in @operations { operation.at < @water.basins.size }
+
+  // A lock holds its lockful for as long as it's at work.
+  claim every at, work in @under_way {
+    if work is some(operation) { operation.at == at and @water.basins[at].is_lock_full }
+  }
+
+  // Each fill that's listed drew one lockful, and each emptying that has ended let one out.
+  // No other water went into or out of a lock.
+  claim every at, basin in @water.basins {
+    basin.drawn == lockful(basin.stage.lock) * times_begun(@operations, at, :fill)
+  }
+  claim every at, basin in @water.basins {
+    is_emptying = @under_way[at] is some(operation) and operation.action is :empty
+    basin.released()
+      == lockful(basin.stage.lock) * (times_begun(@operations, at, :empty) - Int(is_emptying))
+  }
+
+pub spec fn times_begun(operations: [Operation], at: Int, action: Action) -> Int {
+  operations.count(operation => operation.at == at and operation.action == action)
 }
 
 spec fn Day.boats(self) -> [Boat] { @voyages.map(voyage => voyage.boat) }
@@ -65,34 +87,39 @@ fn Day.find_waiting(self) -> List<Waiting> {
 
 // A fill takes its water as it starts, and an emptying releases it as it ends, so a pound is never
 // credited with water that may not be there.
+fn Day.start_operation(edit self, at: Size, waiting: Waiting, now: Int) {
+  claim @boats() == (old self).boats() and @water.minutes == old @water.minutes
+
+  if @under_way[at] is not none { return }
+
+  job = next_job(@water.basins[at].is_lock_full, waiting) else return
+  if job.action is :fill and not @water.try_fill(at) { return }
+
+  until = now + job.minutes(@water.basins[at].stage.lock)
+  if job.boat is some(index) { @voyages[index].enter_lock(at, until) }
+
+  operation = Operation { at, action: job.action, boat: job.boat, from: now, until }
+  @under_way[at] = operation
+  @operations.push(operation)
+}
+
 fn Day.start_operations(edit self, now: Int) {
   claim @boats() == (old self).boats() and @water.minutes == old @water.minutes
 
-  for at, waiting in @find_waiting() {
-    if @under_way[at] is not none { continue }
+  for at, waiting in @find_waiting() { @start_operation(at, waiting, now) }
+}
 
-    job = next_job(@water.basins[at].is_lock_full, waiting) else continue
-    if job.action is :fill and not @water.try_fill(at) { continue }
-
-    until = now + job.minutes(@water.basins[at].stage.lock)
-    if job.boat is some(index) { @voyages[index].enter_lock(at, until) }
-
-    operation = Operation { at, action: job.action, boat: job.boat, from: now, until }
-    @under_way[at] = operation
-    @operations.push(operation)
+fn Day.end_operation(edit self, at: Size, now: Int) {
+  if @under_way[at] is some(operation) and operation.until <= now {
+    if operation.action is :empty { @water.empty(at) }
+    @under_way[at] = none
   }
 }
 
 fn Day.catch_up(edit self, now: Int) {
   claim @boats() == (old self).boats() and @water.minutes == old @water.minutes
 
-  for at in 0..@under_way.size {
-    if @under_way[at] is some(operation) and operation.until <= now {
-      if operation.action is :empty { @water.empty(at) }
-      @under_way[at] = none
-    }
-  }
-
+  for at in 0..@under_way.size { @end_operation(at, now) }
   for edit voyage in @voyages { voyage.advance(now, @water.basins) }
 }
 

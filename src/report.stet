@@ -2,7 +2,7 @@
 
 import unicode { Align }
 import ./clock
-import ./day { Day }
+import ./day { Day, times_begun }
 import ./plan { Thousandths }
 import ./voyage { Shortage, Voyage }
 import ./water { Basin, starting_litres }
@@ -34,6 +34,9 @@ fn section(title: Str, headings: [Str], word_columns: Int, rows: [List<Text>]) -
 type LockUse { boats: Int = 0, fills: Int = 0, fills_alone: Int = 0, empties_alone: Int = 0 }
 
 fn lock_uses(day: Day) -> List<LockUse> {
+  claim result.size == day.water.basins.size
+  claim every at, lock in result { lock.fills == times_begun(day.operations, at, :fill) }
+
   var uses = List.filled(day.water.basins.size, LockUse {})
   for operation in day.operations {
     edit lock = uses[operation.at]
@@ -51,14 +54,14 @@ fn lock_uses(day: Day) -> List<LockUse> {
 
 fn summary(day: Day) -> Text {
   finished = day.voyages.count(voyage => voyage.place is :finished(_))
-  fills = day.operations.filter(operation => operation.action is :fill)
-  used = fills.sum(fill => i128(day.water.basins[fill.at].stage.lock.litres()))
-  from_top = fills.count(fill => fill.at == 0) * day.water.basins[0].stage.lock.litres()
+  fills = day.operations.count(operation => operation.action is :fill)
+  used = day.water.basins.sum(basin => i128(basin.drawn))
+  from_top = day.water.basins[0].drawn
   delayed = day.voyages.count(voyage => not voyage.delays.is_empty())
   minutes = day.voyages.sum(voyage => voyage.minutes_delayed())
   """
     Boats: {finished} finished, {day.voyages.size - finished} stranded
-    Water used: {cubic_metres(used)} m³ in {fills.size.with_noun("fill", "fills")}
+    Water used: {cubic_metres(used)} m³ in {fills.with_noun("fill", "fills")}
     Drawn from the top pound: {cubic_metres(from_top)} m³
     Waits for water: {minutes.with_noun("minute", "minutes")}, by {delayed.with_noun("boat", "boats")}
 
@@ -151,14 +154,14 @@ fn stranded(day: Day) -> Text {
 fn locks(day: Day) -> Text {
   var rows = List<List<Text>>()
   for at, counts in lock_uses(day) {
-    lock = day.water.basins[at].stage.lock
+    basin = day.water.basins[at]
     rows.push([
-      lock.name,
+      basin.stage.lock.name,
       "{counts.boats}",
       "{counts.fills}",
       "{counts.fills_alone}",
       "{counts.empties_alone}",
-      cubic_metres(counts.fills * lock.litres()),
+      cubic_metres(basin.drawn),
     ])
   }
 
