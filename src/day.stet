@@ -1,9 +1,10 @@
 // Runs the day a minute at a time. In each minute, work that's due ends, boats move on, idle locks
 // start their next job, and then the inflows run.
 
+import ./clock { Minute }
 import ./plan { Boat, Lock, Plan }
-import ./voyage { Voyage }
-import ./water { Water, lockful }
+import ./voyage { Place, Shortage, Voyage, holds_up, is_blamed }
+import ./water { Basin, Water, lockful }
 
 pub type Action = fill | empty
 
@@ -16,11 +17,16 @@ pub data Operation {
   until: Int,
 }
 
+// Where the water and the boats were during one minute. Only the claims use it.
+spec data Snapshot { basins: [Basin], places: [Place] }
+
 pub type Day {
+  opens: Minute,
   pub readonly water: Water,
-  pub readonly voyages: List<Voyage>,             // In order of arrival.
-  pub readonly operations: List<Operation> = [],  // In the order that they began.
-  under_way: List<Operation?>,                    // For each lock.
+  pub readonly voyages: List<Voyage>,                // In order of arrival.
+  pub readonly operations: List<Operation> = [],     // In the order that they began.
+  under_way: List<Operation?>,                       // For each lock.
+  past: ProofOnly<List<Snapshot>> = proof_only([]),  // For each minute since opening.
 }
   claim @under_way.size == @water.basins.size
   claim every operation in @operations { operation.at < @water.basins.size }
@@ -40,6 +46,21 @@ pub type Day {
     basin.released()
       == lockful(basin.stage.lock) * (times_begun(@operations, at, :empty) - Int(is_emptying))
   }
+
+  // A boat's waits for water cover just the minutes in which the pound that they name held it up.
+  claim @past.size == @water.minutes
+  claim every snapshot in @past { snapshot.places.size == @voyages.size }
+  claim every index, voyage in @voyages {
+    every shortage: Shortage {
+      every minute: Int {
+        is_blamed(voyage.delays, shortage, @opens + minute)
+          == (0 <= minute < @past.size
+            and holds_up(shortage, @past[minute].places[index], @past[minute].basins))
+      }
+    }
+  }
+
+pub fn Day.now(self) -> Int { @opens + @water.minutes }
 
 pub spec fn times_begun(operations: [Operation], at: Int, action: Action) -> Int {
   operations.count(operation => operation.at == at and operation.action == action)
@@ -87,11 +108,12 @@ fn Day.find_waiting(self) -> List<Waiting> {
 
 // A fill takes its water as it starts, and an emptying releases it as it ends, so a pound is never
 // credited with water that may not be there.
-fn Day.start_operation(edit self, at: Size, waiting: Waiting, now: Int) {
+fn Day.start_operation(edit self, at: Size, waiting: Waiting) {
   claim @boats() == (old self).boats() and @water.minutes == old @water.minutes
 
   if @under_way[at] is not none { return }
 
+  now = @now()
   job = next_job(@water.basins[at].is_lock_full, waiting) else return
   if job.action is :fill and not @water.try_fill(at) { return }
 
@@ -103,30 +125,36 @@ fn Day.start_operation(edit self, at: Size, waiting: Waiting, now: Int) {
   @operations.push(operation)
 }
 
-fn Day.start_operations(edit self, now: Int) {
+fn Day.start_operations(edit self) {
   claim @boats() == (old self).boats() and @water.minutes == old @water.minutes
 
-  for at, waiting in @find_waiting() { @start_operation(at, waiting, now) }
+  for at, waiting in @find_waiting() { @start_operation(at, waiting) }
 }
 
-fn Day.end_operation(edit self, at: Size, now: Int) {
-  if @under_way[at] is some(operation) and operation.until <= now {
+fn Day.end_operation(edit self, at: Size) {
+  if @under_way[at] is some(operation) and operation.until <= @now() {
     if operation.action is :empty { @water.empty(at) }
     @under_way[at] = none
   }
 }
 
-fn Day.catch_up(edit self, now: Int) {
+fn Day.catch_up(edit self) {
   claim @boats() == (old self).boats() and @water.minutes == old @water.minutes
 
-  for at in 0..@under_way.size { @end_operation(at, now) }
+  for at in 0..@under_way.size { @end_operation(at) }
+
+  now = @now()
   for edit voyage in @voyages { voyage.advance(now, @water.basins) }
 }
 
-fn Day.spend_minute(edit self, now: Int) {
+fn Day.spend_minute(edit self) {
   claim @boats() == (old self).boats() and @water.minutes == old @water.minutes + 1
 
+  now = @now()
   for edit voyage in @voyages { voyage.spend_minute(now, @water.basins) }
+  @past = proof_only(
+    @past + [Snapshot { basins: @water.basins, places: @voyages.map(voyage => voyage.place) }]
+  )
   @water.flow_for_a_minute()
 }
 
@@ -143,19 +171,20 @@ pub fn simulate_day(plan: Plan) -> Day {
 
   arrivals = plan.boats.sorted_by(boat => boat.arrives.minute)
   var day = Day {
+    opens: plan.opens.minute,
     water: Water.new(plan.flight),
     voyages: arrivals.map(boat => Voyage.new(boat, plan.opens.minute)),
     under_way: List.filled(plan.flight.size, none),
   }
 
-  for now in plan.opens.minute..plan.closes.minute {
+  for _ in plan.opens.minute..plan.closes.minute {
     invariant day.boats() == arrivals
 
-    day.catch_up(now)
-    day.start_operations(now)
-    day.spend_minute(now)
+    day.catch_up()
+    day.start_operations()
+    day.spend_minute()
   }
 
-  day.catch_up(plan.closes.minute)
+  day.catch_up()
   day
 }

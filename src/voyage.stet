@@ -3,7 +3,7 @@
 
 import ./clock { Minute }
 import ./plan { Boat }
-import ./water { Basin }
+import ./water { Basin, lockful, minimum }
 
 pub type Place =
   | expected
@@ -18,6 +18,24 @@ pub type Need = fill | entry
 pub data Shortage { at: Size, need: Need }
 pub data Delay { shortage: Shortage, from: Int, until: Int }
 
+// The pound is below its minimum, or its lock is empty and a fill would take it there.
+pub spec fn is_short(shortage: Shortage, basins: [Basin]) -> Bool {
+  basin = basins.get(shortage.at) else return false
+  match shortage.need {
+    :entry => basin.in_pound < minimum(basin.stage.pound)
+    :fill => not basin.is_lock_full
+      and basin.in_pound - lockful(basin.stage.lock) < minimum(basin.stage.pound)
+  }
+}
+
+// A boat is held up by the pound that it would enter next, or by the one that fills its next lock.
+pub spec fn holds_up(shortage: Shortage, place: Place, basins: [Basin]) -> Bool {
+  is_short(shortage, basins) and match shortage.need {
+    :entry => place == :outside_pound(shortage.at)
+    :fill => place == :outside_lock(shortage.at)
+  }
+}
+
 // Each minute from a boat's arrival is spent moving, queueing or in a delay for water.
 pub type Voyage {
   pub readonly boat: Boat,
@@ -25,6 +43,13 @@ pub type Voyage {
   pub readonly moving: Int = 0,
   pub readonly queueing: Int,
   pub readonly delays: List<Delay> = [],
+}
+  claim every delay in @delays { delay.from < delay.until }
+
+pub spec fn is_blamed(delays: [Delay], shortage: Shortage, minute: Int) -> Bool {
+  any delay in delays {
+    delay.shortage == shortage and delay.from <= minute < delay.until
+  }
 }
 
 // A boat that comes early queues until the flight opens.
@@ -78,8 +103,10 @@ pub fn Voyage.advance(edit self, now: Int, basins: [Basin]) {
 // The lack of water that holds the boat up, if any. Nobody passes an empty lock until it has been
 // filled, so its pound holds up all who wait there, on either side.
 pub fn Voyage.shortage(self, basins: [Basin]) -> Shortage? {
+  claim every shortage: Shortage { (result == shortage) == holds_up(shortage, @place, basins) }
+
   match @place {
-    :outside_pound(at) => Shortage { at, need: :entry }
+    :outside_pound(at) if not basins[at].is_navigable() => Shortage { at, need: :entry }
     :outside_lock(at) if not basins[at].is_lock_full and basins[at].shortfall() > 0 => {
       Shortage { at, need: :fill }
     }
@@ -89,6 +116,14 @@ pub fn Voyage.shortage(self, basins: [Basin]) -> Shortage? {
 
 // Accounts for the minute that begins now.
 pub fn Voyage.spend_minute(edit self, now: Int, basins: [Basin]) {
+  claim every shortage: Shortage {
+    every minute: Int {
+      is_blamed(@delays, shortage, minute)
+        == (is_blamed(old @delays, shortage, minute)
+          or (minute == now and holds_up(shortage, @place, basins)))
+    }
+  }
+
   if @shortage(basins) is some(shortage) { return @add_delay(shortage, now) }
 
   match @place {
