@@ -2,8 +2,8 @@
 // start their next job, and then the inflows run.
 
 import ./clock { Minute }
-import ./plan { Boat, Lock, Plan }
-import ./voyage { Place, Shortage, Voyage, holds_up, is_blamed }
+import ./plan { Boat, Heading, Lock, Plan }
+import ./voyage { Place, Shortage, Voyage, holds_up, is_blamed, is_short, is_within }
 import ./water { Basin, Water, lockful }
 
 pub type Action = fill | empty
@@ -18,7 +18,7 @@ pub data Operation {
 }
 
 // Where the water and the boats were during one minute. Only the claims use it.
-spec data Snapshot { basins: [Basin], places: [Place] }
+spec data Snapshot { basins: [Basin], voyages: [Voyage] }
 
 pub type Day {
   opens: Minute,
@@ -30,6 +30,7 @@ pub type Day {
 }
   claim @under_way.size == @water.basins.size
   claim every operation in @operations { operation.at < @water.basins.size }
+  claim every voyage in @voyages { is_within(voyage.place, @water.basins.size) }
 
   // A lock holds its lockful for as long as it's at work.
   claim every at, work in @under_way {
@@ -49,16 +50,55 @@ pub type Day {
 
   // A boat's waits for water cover just the minutes in which the pound that they name held it up.
   claim @past.size == @water.minutes
-  claim every snapshot in @past { snapshot.places.size == @voyages.size }
+  claim every snapshot in @past { snapshot.voyages.size == @voyages.size }
   claim every index, voyage in @voyages {
     every shortage: Shortage {
       every minute: Int {
         is_blamed(voyage.delays, shortage, @opens + minute)
           == (0 <= minute < @past.size
-            and holds_up(shortage, @past[minute].places[index], @past[minute].basins))
+            and holds_up(shortage, @past[minute].voyages[index].place, @past[minute].basins))
       }
     }
   }
+
+  // No boat ever stood still for a minute unless it lacked water, or its lock was at work.
+  // So a fill begins in the first minute that it's wanted and has the water.
+  claim every minute, snapshot in @past {
+    every voyage in snapshot.voyages {
+      voyage.is_up_to_date(@opens + minute, snapshot.basins)
+        and has_reason(voyage.place, @opens + minute, snapshot.basins, @operations)
+    }
+  }
+
+  // The work under way is in the list, and no lock stays at work beyond its time.
+  claim every work in @under_way {
+    if work is some(operation) {
+      @operations.has(operation) and operation.from <= @opens + @water.minutes <= operation.until
+    }
+  }
+
+// If the boat is outside a lock, that lacks the water to fill or is already at work.
+spec fn has_reason(place: Place, minute: Int, basins: [Basin], operations: [Operation]) -> Bool {
+  :outside_lock(at) = place else return true
+  is_short(Shortage { at, need: :fill }, basins) or any operation in operations {
+    operation.at == at and operation.from <= minute < operation.until
+  }
+}
+
+// All that's due to end by now has ended.
+spec fn Day.is_caught_up(self) -> Bool {
+  now = @opens + @water.minutes
+  (every work in @under_way {
+    if work is some(operation) { now < operation.until }
+  }) and every voyage in @voyages { voyage.is_up_to_date(now, @water.basins) }
+}
+
+// The lock is at work, or it lacks the water, or no boat wants it.
+spec fn Day.is_served(self, at: Size) -> Bool {
+  (@under_way.get(at) is some(some(_)))
+    or is_short(Shortage { at, need: :fill }, @water.basins)
+    or every voyage in @voyages { voyage.place != :outside_lock(at) }
+}
 
 pub fn Day.now(self) -> Int { @opens + @water.minutes }
 
@@ -92,8 +132,28 @@ fn Job.minutes(self, lock: Lock) -> Int {
   handling + if @action is :fill { lock.fill_minutes } else { lock.empty_minutes }
 }
 
+spec fn is_first(first: Size?, voyages: [Voyage], at: Size, heading: Heading) -> Bool {
+  (if first is some(index) {
+    index < voyages.size
+      and voyages[index].place == :outside_lock(at)
+      and voyages[index].boat.heading == heading
+  })
+    and every index, voyage in voyages {
+      if voyage.place == :outside_lock(at) and voyage.boat.heading == heading {
+        first is some(ahead) and ahead <= index
+      }
+    }
+}
+
+spec fn Day.describes(self, waiting: Waiting, at: Size) -> Bool {
+  is_first(waiting.above, @voyages, at, :down) and is_first(waiting.below, @voyages, at, :up)
+}
+
 // Boats that go the same way keep their order, so the first to have arrived is first in any queue.
 fn Day.find_waiting(self) -> List<Waiting> {
+  claim result.size == @under_way.size
+  claim every at, waiting in result { @describes(waiting, at) }
+
   var waiting = List.filled(@under_way.size, Waiting {})
   for index, voyage in reverse @voyages {
     :outside_lock(at) = voyage.place else continue
@@ -109,6 +169,8 @@ fn Day.find_waiting(self) -> List<Waiting> {
 // A fill takes its water as it starts, and an emptying releases it as it ends, so a pound is never
 // credited with water that may not be there.
 fn Day.start_operation(edit self, at: Size, waiting: Waiting) {
+  proved require @is_caught_up() and @describes(waiting, at)
+  claim @is_caught_up() and @is_served(at)
   claim @boats() == (old self).boats() and @water.minutes == old @water.minutes
 
   if @under_way[at] is not none { return }
@@ -126,9 +188,18 @@ fn Day.start_operation(edit self, at: Size, waiting: Waiting) {
 }
 
 fn Day.start_operations(edit self) {
+  proved require @is_caught_up()
+  claim @is_caught_up() and every at in 0..@under_way.size { @is_served(at) }
   claim @boats() == (old self).boats() and @water.minutes == old @water.minutes
 
-  for at, waiting in @find_waiting() { @start_operation(at, waiting) }
+  queues = @find_waiting()
+  for at, waiting in queues {
+    invariant @is_caught_up() and @under_way.size == queues.size
+    invariant every above in 0..at { @is_served(above) }
+    invariant every below in at..queues.size { @describes(queues[below], below) }
+
+    @start_operation(at, waiting)
+  }
 }
 
 fn Day.end_operation(edit self, at: Size) {
@@ -139,6 +210,7 @@ fn Day.end_operation(edit self, at: Size) {
 }
 
 fn Day.catch_up(edit self) {
+  claim @is_caught_up()
   claim @boats() == (old self).boats() and @water.minutes == old @water.minutes
 
   for at in 0..@under_way.size { @end_operation(at) }
@@ -148,13 +220,14 @@ fn Day.catch_up(edit self) {
 }
 
 fn Day.spend_minute(edit self) {
+  proved require @is_caught_up() and every at in 0..@under_way.size { @is_served(at) }
   claim @boats() == (old self).boats() and @water.minutes == old @water.minutes + 1
 
   now = @now()
+  @past = proof_only(@past + [Snapshot { basins: @water.basins, voyages: @voyages }])
+  prove every voyage in @voyages { has_reason(voyage.place, now, @water.basins, @operations) }
+
   for edit voyage in @voyages { voyage.spend_minute(now, @water.basins) }
-  @past = proof_only(
-    @past + [Snapshot { basins: @water.basins, places: @voyages.map(voyage => voyage.place) }]
-  )
   @water.flow_for_a_minute()
 }
 

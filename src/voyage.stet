@@ -13,6 +13,13 @@ pub type Place =
   | in_lock(at: Size, until: Int)
   | finished(minute: Int)
 
+pub spec fn is_within(place: Place, stages: Int) -> Bool {
+  match place {
+    :outside_pound(at) | :cruising(at, _) | :outside_lock(at) | :in_lock(at, _) => at < stages
+    :expected | :finished(_) => true
+  }
+}
+
 // A pound has too little water to fill its lock, or to float a boat at all.
 pub type Need = fill | entry
 pub data Shortage { at: Size, need: Need }
@@ -65,9 +72,21 @@ pub fn Voyage.enter_lock(edit self, at: Size, until: Int) {
   @place = :in_lock(at, until)
 }
 
+// The boat has taken every step that's due by now, unless it needs a lock or a deeper pound.
+pub spec fn Voyage.is_up_to_date(self, now: Int, basins: [Basin]) -> Bool {
+  match @place {
+    :expected => now < @boat.arrives.minute
+    :outside_pound(at) => is_short(Shortage { at, need: :entry }, basins)
+    :cruising(_, until) | :in_lock(_, until) => now < until
+    :outside_lock(_) | :finished(_) => true
+  }
+}
+
 // Takes the boat as far as it can have got by now. That may be several steps, since a pound can
 // take no time to cross.
 pub fn Voyage.advance(edit self, now: Int, basins: [Basin]) {
+  claim @is_up_to_date(now, basins)
+
   is_going_down = @boat.heading is :down
   bottom = basins.size - 1
 
