@@ -1,6 +1,8 @@
 // Runs the day a minute at a time. In each minute, work that's due ends, boats move on, idle locks
 // start their next job, and then the inflows run.
 
+part day_rules
+
 import ./clock { Minute }
 import ./plan { Boat, Heading, Lock, Plan }
 import ./voyage { Place, Shortage, Voyage, holds_up, is_blamed, is_short, is_within }
@@ -17,9 +19,6 @@ pub data Operation {
   until: Int,
 }
 
-// Where the water and the boats were during one minute. Only the claims use it.
-spec data Snapshot { basins: [Basin], voyages: [Voyage] }
-
 pub type Day {
   opens: Minute,
   pub readonly water: Water,
@@ -28,85 +27,12 @@ pub type Day {
   under_way: List<Operation?>,                       // For each lock.
   past: ProofOnly<List<Snapshot>> = proof_only([]),  // For each minute since opening.
 }
-  claim @under_way.size == @water.basins.size
-  claim every operation in @operations { operation.at < @water.basins.size }
-  claim every voyage in @voyages { is_within(voyage.place, @water.basins.size) }
+  claim @is_well_formed()
+  claim @operations_match_the_water()
+  claim @waits_are_true()
+  claim @nobody_waited_in_vain()
 
-  // A lock holds its lockful for as long as it's at work.
-  claim every at, work in @under_way {
-    if work is some(operation) { operation.at == at and @water.basins[at].is_lock_full }
-  }
-
-  // Each fill that's listed drew one lockful, and each emptying that has ended let one out.
-  // No other water went into or out of a lock.
-  claim every at, basin in @water.basins {
-    basin.drawn == lockful(basin.stage.lock) * times_begun(@operations, at, :fill)
-  }
-  claim every at, basin in @water.basins {
-    is_emptying = @under_way[at] is some(operation) and operation.action is :empty
-    basin.released()
-      == lockful(basin.stage.lock) * (times_begun(@operations, at, :empty) - Int(is_emptying))
-  }
-
-  // A boat's waits for water cover just the minutes in which the pound that they name held it up.
-  claim @past.size == @water.minutes
-  claim every snapshot in @past { snapshot.voyages.size == @voyages.size }
-  claim every index, voyage in @voyages {
-    every shortage: Shortage {
-      every minute: Int {
-        is_blamed(voyage.delays, shortage, @opens + minute)
-          == (0 <= minute < @past.size
-            and holds_up(shortage, @past[minute].voyages[index].place, @past[minute].basins))
-      }
-    }
-  }
-
-  // No boat ever stood still for a minute unless it lacked water, or its lock was at work.
-  // So a fill begins in the first minute that it's wanted and has the water.
-  claim every minute, snapshot in @past {
-    every voyage in snapshot.voyages {
-      voyage.is_up_to_date(@opens + minute, snapshot.basins)
-        and has_reason(voyage.place, @opens + minute, snapshot.basins, @operations)
-    }
-  }
-
-  // The work under way is in the list, and no lock stays at work beyond its time.
-  claim every work in @under_way {
-    if work is some(operation) {
-      @operations.has(operation) and operation.from <= @opens + @water.minutes <= operation.until
-    }
-  }
-
-// If the boat is outside a lock, that lacks the water to fill or is already at work.
-spec fn has_reason(place: Place, minute: Int, basins: [Basin], operations: [Operation]) -> Bool {
-  :outside_lock(at) = place else return true
-  is_short(Shortage { at, need: :fill }, basins) or any operation in operations {
-    operation.at == at and operation.from <= minute < operation.until
-  }
-}
-
-// All that's due to end by now has ended.
-spec fn Day.is_caught_up(self) -> Bool {
-  now = @opens + @water.minutes
-  (every work in @under_way {
-    if work is some(operation) { now < operation.until }
-  }) and every voyage in @voyages { voyage.is_up_to_date(now, @water.basins) }
-}
-
-// The lock is at work, or it lacks the water, or no boat wants it.
-spec fn Day.is_served(self, at: Size) -> Bool {
-  (@under_way.get(at) is some(some(_)))
-    or is_short(Shortage { at, need: :fill }, @water.basins)
-    or every voyage in @voyages { voyage.place != :outside_lock(at) }
-}
-
-pub fn Day.now(self) -> Int { @opens + @water.minutes }
-
-pub spec fn times_begun(operations: [Operation], at: Int, action: Action) -> Int {
-  operations.count(operation => operation.at == at and operation.action == action)
-}
-
-spec fn Day.boats(self) -> [Boat] { @voyages.map(voyage => voyage.boat) }
+fn Day.now(self) -> Int { @opens + @water.minutes }
 
 // The first boat that's waiting on each side of a lock.
 data Waiting { above: Size? = none, below: Size? = none }
@@ -132,27 +58,10 @@ fn Job.minutes(self, lock: Lock) -> Int {
   handling + if @action is :fill { lock.fill_minutes } else { lock.empty_minutes }
 }
 
-spec fn is_first(first: Size?, voyages: [Voyage], at: Size, heading: Heading) -> Bool {
-  (if first is some(index) {
-    index < voyages.size
-      and voyages[index].place == :outside_lock(at)
-      and voyages[index].boat.heading == heading
-  })
-    and every index, voyage in voyages {
-      if voyage.place == :outside_lock(at) and voyage.boat.heading == heading {
-        first is some(ahead) and ahead <= index
-      }
-    }
-}
-
-spec fn Day.describes(self, waiting: Waiting, at: Size) -> Bool {
-  is_first(waiting.above, @voyages, at, :down) and is_first(waiting.below, @voyages, at, :up)
-}
-
 // Boats that go the same way keep their order, so the first to have arrived is first in any queue.
 fn Day.find_waiting(self) -> List<Waiting> {
   claim result.size == @under_way.size
-  claim every at, waiting in result { @describes(waiting, at) }
+  claim every at, waiting in result { @has_waiting(at, waiting) }
 
   var waiting = List.filled(@under_way.size, Waiting {})
   for index, voyage in reverse @voyages {
@@ -169,7 +78,7 @@ fn Day.find_waiting(self) -> List<Waiting> {
 // A fill takes its water as it starts, and an emptying releases it as it ends, so a pound is never
 // credited with water that may not be there.
 fn Day.start_operation(edit self, at: Size, waiting: Waiting) {
-  proved require @is_caught_up() and @describes(waiting, at)
+  proved require @is_caught_up() and @has_waiting(at, waiting)
   claim @is_caught_up() and @is_served(at)
   claim @boats() == (old self).boats() and @water.minutes == old @water.minutes
 
@@ -196,7 +105,7 @@ fn Day.start_operations(edit self) {
   for at, waiting in queues {
     invariant @is_caught_up() and @under_way.size == queues.size
     invariant every above in 0..at { @is_served(above) }
-    invariant every below in at..queues.size { @describes(queues[below], below) }
+    invariant every below in at..queues.size { @has_waiting(below, queues[below]) }
 
     @start_operation(at, waiting)
   }

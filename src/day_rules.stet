@@ -1,0 +1,111 @@
+// What the day's claims mean. None of this is built into the program.
+
+part of day
+
+// Where the water and the boats were during one minute.
+spec data Snapshot { basins: [Basin], voyages: [Voyage] }
+
+spec fn Day.time(self) -> Int { @opens + @water.minutes }
+spec fn Day.boats(self) -> [Boat] { @voyages.map(voyage => voyage.boat) }
+
+// The day's lists agree with each other. The rules below rest on this.
+spec fn Day.is_well_formed(self) -> Bool {
+  @under_way.size == @water.basins.size
+    and @past.size == @water.minutes
+    and (every snapshot in @past { snapshot.voyages.size == @voyages.size })
+    and (every operation in @operations { operation.at < @water.basins.size })
+    and (every voyage in @voyages { is_within(voyage.place, @water.basins.size) })
+    and every at in 0..@under_way.size { @has_sound_work(at) }
+}
+
+// A lock that's at work holds its lockful, and its work is in the list and isn't overdue.
+spec fn Day.has_sound_work(self, at: Size) -> Bool {
+  some(some(operation)) = @under_way.get(at) else return true
+  operation.at == at
+    and (@water.basins.get(at) is some(basin) and basin.is_lock_full)
+    and @operations.has(operation)
+    and operation.from <= @time() <= operation.until
+}
+
+pub spec fn times_begun(operations: [Operation], at: Int, action: Action) -> Int {
+  operations.count(operation => operation.at == at and operation.action == action)
+}
+
+// Each fill that's listed drew one lockful, and each emptying that has ended let one out. No other
+// water went into or out of a lock.
+spec fn Day.operations_match_the_water(self) -> Bool {
+  every at, basin in @water.basins {
+    is_emptying = @under_way.get(at) is some(some(operation)) and operation.action is :empty
+    emptyings = times_begun(@operations, at, :empty) - Int(is_emptying)
+    basin.drawn == lockful(basin.stage.lock) * times_begun(@operations, at, :fill)
+      and basin.released() == lockful(basin.stage.lock) * emptyings
+  }
+}
+
+// A boat's waits for water cover just the minutes in which the pound that they name held it up.
+spec fn Day.waits_are_true(self) -> Bool {
+  every index, voyage in @voyages {
+    every shortage: Shortage {
+      every minute: Int {
+        is_blamed(voyage.delays, shortage, @opens + minute)
+          == was_held_up(@past, minute, index, shortage)
+      }
+    }
+  }
+}
+
+spec fn was_held_up(past: [Snapshot], minute: Int, index: Int, shortage: Shortage) -> Bool {
+  snapshot = past.get(minute) else return false
+  snapshot.voyages.get(index) is some(voyage) and holds_up(shortage, voyage.place, snapshot.basins)
+}
+
+// No boat ever stood still for a minute unless it lacked water, or its lock was at work. So a fill
+// begins in the first minute that it's wanted and has the water.
+spec fn Day.nobody_waited_in_vain(self) -> Bool {
+  every minute, snapshot in @past {
+    every voyage in snapshot.voyages {
+      voyage.is_up_to_date(@opens + minute, snapshot.basins)
+        and has_reason(voyage.place, @opens + minute, snapshot.basins, @operations)
+    }
+  }
+}
+
+// If the boat is outside a lock, that lacks the water to fill or is already at work.
+spec fn has_reason(place: Place, minute: Int, basins: [Basin], operations: [Operation]) -> Bool {
+  :outside_lock(at) = place else return true
+  is_short(Shortage { at, need: :fill }, basins) or any operation in operations {
+    operation.at == at and operation.from <= minute < operation.until
+  }
+}
+
+// The rest are what each part of a minute leaves for the next.
+
+// All that's due to end by now has ended.
+spec fn Day.is_caught_up(self) -> Bool {
+  @under_way.all(work => not (work is some(operation) and operation.until <= @time()))
+    and every voyage in @voyages { voyage.is_up_to_date(@time(), @water.basins) }
+}
+
+// The lock is at work, or it lacks the water, or no boat wants it.
+spec fn Day.is_served(self, at: Size) -> Bool {
+  @under_way.get(at) is some(some(_))
+    or is_short(Shortage { at, need: :fill }, @water.basins)
+    or every voyage in @voyages { voyage.place != :outside_lock(at) }
+}
+
+spec fn Day.has_waiting(self, at: Size, waiting: Waiting) -> Bool {
+  is_first(waiting.above, @voyages, at, :down) and is_first(waiting.below, @voyages, at, :up)
+}
+
+// This is the earliest of the boats that wait at the lock to go this way, or none if there are
+// none.
+spec fn is_first(first: Size?, voyages: [Voyage], at: Size, heading: Heading) -> Bool {
+  ahead = first else return every voyage in voyages { not is_waiting(voyage, at, heading) }
+  ahead < voyages.size
+    and is_waiting(voyages[ahead], at, heading)
+    and every index in 0..ahead { not is_waiting(voyages[index], at, heading) }
+}
+
+spec fn is_waiting(voyage: Voyage, at: Size, heading: Heading) -> Bool {
+  voyage.place == :outside_lock(at) and voyage.boat.heading == heading
+}
