@@ -31,6 +31,9 @@ pub type Day {
   claim @operations_match_the_water()
   claim @waits_are_true()
   claim @nobody_waited_in_vain()
+  claim @locks_do_one_thing_at_a_time()
+  claim every operation in @operations { @is_proper(operation) }
+  claim @boats_are_in_their_locks()
 
 fn Day.now(self) -> Int { @opens + @water.minutes }
 
@@ -80,6 +83,7 @@ fn Day.find_waiting(self) -> List<Waiting> {
 fn Day.start_operation(edit self, at: Size, waiting: Waiting) {
   proved require @is_caught_up() and @has_waiting(at, waiting)
   claim @is_caught_up() and @is_served(at)
+  claim @operations == old @operations or (old self).should_begin(at, @operations)
   claim @boats() == (old self).boats() and @water.minutes == old @water.minutes
 
   if @under_way[at] is not none { return }

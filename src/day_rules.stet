@@ -78,6 +78,60 @@ spec fn has_reason(place: Place, minute: Int, basins: [Basin], operations: [Oper
   }
 }
 
+// Each of a lock's operations ends before its next begins.
+spec fn Day.locks_do_one_thing_at_a_time(self) -> Bool {
+  every later, operation in @operations {
+    (operation.until <= @time()
+        or @under_way.get(operation.at) is some(some(work)) and work == operation)
+      and every earlier in 0..later {
+        @operations[earlier].at != operation.at or @operations[earlier].until <= operation.from
+      }
+  }
+}
+
+// It takes the time that the plan gives, and only carries a boat the way that the boat is going.
+spec fn Day.is_proper(self, operation: Operation) -> Bool {
+  basin = @water.basins.get(operation.at) else return false
+  lock = basin.stage.lock
+  minutes = match operation.action {
+    :fill => lock.fill_minutes
+    :empty => lock.empty_minutes
+  }
+
+  index = operation.boat else return operation.until == operation.from + minutes
+  operation.until == operation.from + minutes + lock.handling_minutes
+    and @voyages.get(index) is some(voyage)
+    and (voyage.boat.heading is :up) == (operation.action is :fill)
+}
+
+// A boat is in a lock just while an operation names it. So a lock never has two boats, and has none
+// while it's being turned.
+spec fn Day.boats_are_in_their_locks(self) -> Bool {
+  every index, voyage in @voyages {
+    every at, work in @under_way {
+      is_inside = voyage.place is :in_lock(lock, until) and lock == at and @time() < until
+      is_named = work is some(operation) and operation.boat == index and @time() < operation.until
+      is_inside == is_named
+        and if is_inside and work is some(operation) {
+          voyage.place == :in_lock(at, operation.until)
+        }
+    }
+  }
+}
+
+// The day's operations may become these, with one more at this lock. It's only worked for a boat
+// that's waiting there, and only turned if it's set for none of them.
+spec fn Day.should_begin(self, at: Size, operations: [Operation]) -> Bool {
+  operation = operations.last() else return false
+  basin = @water.basins.get(at) else return false
+  set_for: Heading = if basin.is_lock_full { :down } else { :up }
+  operations == @operations + [operation]
+    and (operation.at, operation.from) == (at, @time())
+    and (operation.action is :empty) == basin.is_lock_full
+    and is_first(operation.boat, @voyages, at, set_for)
+    and any voyage in @voyages { voyage.place == :outside_lock(at) }
+}
+
 // The rest are what each part of a minute leaves for the next.
 
 // All that's due to end by now has ended.
