@@ -34,6 +34,7 @@ pub type Day {
   claim @locks_do_one_thing_at_a_time()
   claim every operation in @operations { @is_proper(operation) }
   claim @boats_are_in_their_locks()
+  claim every voyage in @voyages { voyage.adds_up(@time()) }
 
 fn Day.now(self) -> Int { @opens + @water.minutes }
 
@@ -151,6 +152,9 @@ pub fn simulate_day(plan: Plan) -> Day {
   // The water's own claims are about this flight, for the whole of this day.
   claim result.water.basins.map(basin => basin.stage) == plan.flight
   claim result.water.minutes == plan.closes.minute - plan.opens.minute
+
+  // The day's own claims are about these hours, and nothing that's due by closing is left undone.
+  claim result.opens == plan.opens.minute and result.is_caught_up()
 
   // No boat is lost or counted twice.
   claim is_permutation(result.boats(), plan.boats)

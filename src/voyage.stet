@@ -66,6 +66,15 @@ pub fn Voyage.new(boat: Boat, opens: Minute) -> Voyage {
 
 pub fn Voyage.minutes_delayed(self) -> Int { @delays.sum(delay => delay.until - delay.from) }
 
+// The boat's times cover each minute from its arrival until it finished, or else until now.
+pub spec fn Voyage.adds_up(self, now: Int) -> Bool {
+  end = if @place is :finished(minute) { minute } else { now }
+  arrived = @boat.arrives.minute
+  (@place is :expected or arrived <= end <= now)
+    and @moving + @queueing + @delays.sum(delay => delay.until - delay.from)
+      == max(end - arrived, 0)
+}
+
 pub fn Voyage.enter_lock(edit self, at: Size, until: Int) {
   require @place == :outside_lock(at)
 
@@ -142,6 +151,9 @@ pub fn Voyage.spend_minute(edit self, now: Int, basins: [Basin]) {
           or (minute == now and holds_up(shortage, @place, basins)))
     }
   }
+
+  claim if (old self).adds_up(now) and (old self).is_up_to_date(now, basins) { @adds_up(now + 1) }
+  claim @moving == old @moving + Int(@place is :cruising(_, _) | :in_lock(_, _))
 
   if @shortage(basins) is some(shortage) { return @add_delay(shortage, now) }
 
