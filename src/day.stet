@@ -35,6 +35,8 @@ pub type Day {
   claim every operation in @operations { @is_proper(operation) }
   claim @boats_are_in_their_locks()
   claim every voyage in @voyages { voyage.adds_up(@time()) }
+  claim @nobody_is_overtaken()
+  claim @no_lock_is_skipped()
 
 fn Day.now(self) -> Int { @opens + @water.minutes }
 
@@ -123,14 +125,31 @@ fn Day.end_operation(edit self, at: Size) {
   }
 }
 
+fn Day.move_boats(edit self) {
+  claim every voyage in @voyages { voyage.is_up_to_date(@time(), @water.basins) }
+  claim @boats() == (old self).boats()
+
+  now = @now()
+  spec before = @voyages
+  for edit voyage in @voyages { voyage.advance(now, @water.basins) }
+
+  prove every index, voyage in @voyages {
+    voyage.boat == before[index].boat and voyage.place == before[index].place_by(now, @water.basins)
+  }
+
+  prove every later, voyage in @voyages {
+    every earlier in 0..later { @voyages[earlier].leads(voyage, @water.basins.size) }
+  } by {
+    keeps_the_lead(before[earlier], before[later], @voyages[earlier], voyage, now, @water.basins)
+  }
+}
+
 fn Day.catch_up(edit self) {
   claim @is_caught_up()
   claim @boats() == (old self).boats() and @water.minutes == old @water.minutes
 
   for at in 0..@under_way.size { @end_operation(at) }
-
-  now = @now()
-  for edit voyage in @voyages { voyage.advance(now, @water.basins) }
+  @move_boats()
 }
 
 fn Day.spend_minute(edit self) {

@@ -132,6 +132,24 @@ spec fn Day.should_begin(self, at: Size, operations: [Operation]) -> Bool {
     and any voyage in @voyages { voyage.place == :outside_lock(at) }
 }
 
+// The boats are in order of arrival, and none is ahead of an earlier one that's going the same way.
+spec fn Day.nobody_is_overtaken(self) -> Bool {
+  every later, voyage in @voyages {
+    voyage.is_on_time(@time(), @water.basins)
+      and every earlier in 0..later { @voyages[earlier].leads(voyage, @water.basins.size) }
+  }
+}
+
+// Each boat has been carried once by every lock that it has got into or beyond, and by no other.
+spec fn Day.no_lock_is_skipped(self) -> Bool {
+  every index, voyage in @voyages {
+    every at in 0..@water.basins.size {
+      @operations.count(operation => operation.at == at and operation.boat == index)
+        == Int(voyage.has_entered(at, @water.basins.size))
+    }
+  }
+}
+
 // The rest are what each part of a minute leaves for the next.
 
 // All that's due to end by now has ended.
@@ -162,4 +180,21 @@ spec fn is_first(first: Size?, voyages: [Voyage], at: Size, heading: Heading) ->
 
 spec fn is_waiting(voyage: Voyage, at: Size, heading: Heading) -> Bool {
   voyage.place == :outside_lock(at) and voyage.boat.heading == heading
+}
+
+// Moving two boats on to the same minute leaves them in the same order.
+proof fn keeps_the_lead(
+  first: Voyage,
+  second: Voyage,
+  moved_first: Voyage,
+  moved_second: Voyage,
+  now: Int,
+  basins: [Basin],
+) {
+  require first.leads(second, basins.size)
+  require first.is_on_time(now, basins), first.adds_up(now)
+  require is_within(first.place, basins.size), is_within(second.place, basins.size)
+  require moved_first.boat == first.boat, moved_first.place == first.place_by(now, basins)
+  require moved_second.boat == second.boat, moved_second.place == second.place_by(now, basins)
+  claim moved_first.leads(moved_second, basins.size)
 }

@@ -2,7 +2,7 @@
 // going down takes pound 0, lock 0, pound 1 and so on, and a boat going up takes them in reverse.
 
 import ./clock { Minute }
-import ./plan { Boat }
+import ./plan { Boat, Heading }
 import ./water { Basin, lockful, minimum }
 
 pub type Place =
@@ -75,6 +75,46 @@ pub spec fn Voyage.adds_up(self, now: Int) -> Bool {
       == max(end - arrived, 0)
 }
 
+// How many places come before this one on the way through a flight. Each stage has four.
+pub spec fn progress(place: Place, heading: Heading, stages: Int) -> Int {
+  is_down = heading is :down
+  match place {
+    :expected => 0
+    :outside_pound(at) => if is_down { 4 * at + 1 } else { 4 * (stages - at) - 1 }
+    :cruising(at, _) => if is_down { 4 * at + 2 } else { 4 * (stages - at) }
+    :outside_lock(at) => if is_down { 4 * at + 3 } else { 4 * (stages - at) - 3 }
+    :in_lock(at, _) => if is_down { 4 * at + 4 } else { 4 * (stages - at) - 2 }
+    :finished(_) => 4 * stages + 1
+  }
+}
+
+pub spec fn due(place: Place) -> Int {
+  match place {
+    :cruising(_, minute) | :in_lock(_, minute) | :finished(minute) => minute
+    :expected | :outside_pound(_) | :outside_lock(_) => 0
+  }
+}
+
+pub spec fn Voyage.has_entered(self, lock: Size, stages: Int) -> Bool {
+  progress(@place, @boat.heading, stages) > progress(:outside_lock(lock), @boat.heading, stages)
+}
+
+// It arrived no later than the other. If they go the same way, it's farther on, or it's in the same
+// place and is done there no later.
+pub spec fn Voyage.leads(self, other: Voyage, stages: Int) -> Bool {
+  lead = progress(@place, @boat.heading, stages) - progress(other.place, @boat.heading, stages)
+  @boat.arrives.minute <= other.boat.arrives.minute
+    and (@boat.heading != other.boat.heading
+      or lead > 0
+      or (lead == 0 and due(@place) <= due(other.place)))
+}
+
+// A boat that's crossing a pound has no longer to go than one that would enter it now.
+pub spec fn Voyage.is_on_time(self, now: Int, basins: [Basin]) -> Bool {
+  :cruising(at, until) = @place else return true
+  basins.get(at) is some(basin) and until <= now + basin.stage.pound.cruise_minutes
+}
+
 pub fn Voyage.enter_lock(edit self, at: Size, until: Int) {
   require @place == :outside_lock(at)
 
@@ -96,15 +136,20 @@ pub spec fn Voyage.is_up_to_date(self, now: Int, basins: [Basin]) -> Bool {
 pub fn Voyage.advance(edit self, now: Int, basins: [Basin]) {
   claim @is_up_to_date(now, basins)
 
+  @place = @place_by(now, basins)
+}
+
+pub fn Voyage.place_by(self, now: Int, basins: [Basin]) -> Place {
   is_going_down = @boat.heading is :down
   bottom = basins.size - 1
+  var place = @place
 
-  if @place is :expected and @boat.arrives.minute <= now {
-    @place = if is_going_down { :outside_pound(0) } else { :outside_lock(bottom) }
+  if place is :expected and @boat.arrives.minute <= now {
+    place = if is_going_down { :outside_pound(0) } else { :outside_lock(bottom) }
   }
 
-  if @place is :in_lock(at, until) and until <= now {
-    @place = if not is_going_down {
+  if place is :in_lock(at, until) and until <= now {
+    place = if not is_going_down {
       :outside_pound(at)
     } else if at < bottom {
       :outside_pound(at + 1)
@@ -113,12 +158,12 @@ pub fn Voyage.advance(edit self, now: Int, basins: [Basin]) {
     }
   }
 
-  if @place is :outside_pound(at) and basins[at].is_navigable() {
-    @place = :cruising(at, now + basins[at].stage.pound.cruise_minutes)
+  if place is :outside_pound(at) and basins[at].is_navigable() {
+    place = :cruising(at, now + basins[at].stage.pound.cruise_minutes)
   }
 
-  if @place is :cruising(at, until) and until <= now {
-    @place = if is_going_down {
+  if place is :cruising(at, until) and until <= now {
+    place = if is_going_down {
       :outside_lock(at)
     } else if at > 0 {
       :outside_lock(at - 1)
@@ -126,6 +171,8 @@ pub fn Voyage.advance(edit self, now: Int, basins: [Basin]) {
       :finished(now)
     }
   }
+
+  place
 }
 
 // The lack of water that holds the boat up, if any. Nobody passes an empty lock until it has been
