@@ -18,22 +18,28 @@ const invalid_plan: u8 = 1
 const unreadable_input: u8 = 2
 const lost_output: u8 = 3
 
+// All that a run does between reading its input and printing.
+fn report_on(source: [u8], has_timeline: Bool) -> Text {
+  claim terminates
+
+  day = simulate_day(plan.parse(source))
+  var text = report.report(day)
+  if has_timeline { text += report.timeline(day) }
+  text
+}
+
 fn main() -> u8 {
   options = cli.read<Options>("lockflight") catch e { return cli.report(e) }
   source = io.reader_or_stdin(options.file.path()).read_all() catch e {
     return io.report(unreadable_input, "lockflight: {e}")
   }
 
-  day_plan = plan.parse(source) catch e {
+  text = report_on(source, options.timeline) catch e {
     return io.report(invalid_plan, match e {
       json.Error(mistake) => "lockflight: {mistake}"
       plan.RepeatedName(repeat) => "lockflight: two {repeat.kind} are named {repeat.name}"
     })
   }
-
-  day = simulate_day(day_plan)
-  var text = report.report(day)
-  if options.timeline { text += report.timeline(day) }
 
   io.with_stdout(add => add(text)) catch e {
     return io.report(lost_output, "lockflight: the report is incomplete: {e}")
