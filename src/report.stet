@@ -4,7 +4,7 @@ import unicode { Align }
 import ./clock
 import ./day { Day, times_begun }
 import ./plan { Thousandths }
-import ./voyage { Shortage, Voyage }
+import ./voyage { Shortage, Voyage, is_short }
 import ./water { Basin, starting_litres }
 
 // Totals are i128s, since a flight may have any number of pounds.
@@ -118,6 +118,8 @@ fn water_waits(day: Day) -> Text {
 }
 
 fn describe_shortage(shortage: Shortage, basins: [Basin]) -> Text {
+  proved require is_short(shortage, basins)
+
   basin = basins[shortage.at]
   pound = basin.stage.pound
   extent = match shortage.need {
@@ -131,6 +133,8 @@ fn describe_shortage(shortage: Shortage, basins: [Basin]) -> Text {
 
 // Returns none for a boat that finished.
 fn why_stranded(voyage: Voyage, basins: [Basin]) -> Text? {
+  claim (result is none) == (voyage.place is :finished(_))
+
   if voyage.shortage(basins) is some(shortage) { return describe_shortage(shortage, basins) }
 
   match voyage.place {
@@ -188,6 +192,12 @@ fn pounds(day: Day) -> Text {
   section("Pounds (depths in metres)", headings, 1, rows)
 }
 
+fn totals(came_in: i128, went_out: i128) -> List<Text> {
+  proved require came_in == went_out
+
+  ["Total", cubic_metres(came_in), cubic_metres(went_out)]
+}
+
 fn balance(day: Day) -> Text {
   basins = day.water.basins
   at_start = basins.sum(basin => i128(starting_litres(basin.stage)))
@@ -200,11 +210,7 @@ fn balance(day: Day) -> Text {
     ["Stored at closing", "", cubic_metres(at_end)],
     ["Spilled", "", cubic_metres(spilled)],
     ["Passed downstream", "", cubic_metres(day.water.downstream)],
-    [
-      "Total",
-      cubic_metres(at_start + inflow),
-      cubic_metres(at_end + spilled + day.water.downstream),
-    ],
+    totals(at_start + inflow, at_end + spilled + day.water.downstream),
   ])
 }
 

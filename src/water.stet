@@ -65,10 +65,14 @@ pub fn Basin.is_navigable(self) -> Bool { @in_pound >= @stage.pound.min_litres()
 
 // How much more the pound needs before it can fill its lock.
 pub fn Basin.shortfall(self) -> Int {
+  claim result == max(minimum(@stage.pound) + lockful(@stage.lock) - @in_pound, 0)
+
   max(@stage.pound.min_litres() + @stage.lock.litres() - @in_pound, 0)
 }
 
 pub fn Basin.can_ever_fill(self) -> Bool {
+  claim result == (brim(@stage.pound) - lockful(@stage.lock) >= minimum(@stage.pound))
+
   @stage.pound.overflow_litres() - @stage.lock.litres() >= @stage.pound.min_litres()
 }
 
