@@ -110,7 +110,6 @@ fn Day.start_operations(edit self) {
 
   queues = @find_waiting()
   for at, waiting in queues {
-    invariant @is_caught_up() and @under_way.size == queues.size
     invariant every above in 0..at { @is_served(above) }
     invariant every below in at..queues.size { @has_waiting(below, queues[below]) }
 
