@@ -37,6 +37,7 @@ pub type Day {
   claim every voyage in @voyages { voyage.adds_up(@time()) }
   claim @nobody_is_overtaken()
   claim @no_lock_is_skipped()
+  claim @nobody_is_aground()
 
 fn Day.now(self) -> Int { @opens + @water.minutes }
 
@@ -97,6 +98,17 @@ fn Day.start_operation(edit self, at: Size, waiting: Waiting) {
 
   until = now + job.minutes(@water.basins[at].stage.lock)
   if job.boat is some(index) { @voyages[index].enter_lock(at, until) }
+
+  // Only that boat has entered a lock. This step makes the proof of no_lock_is_skipped much
+  // quicker.
+  spec stages = @under_way.size
+  prove every index, voyage in @voyages {
+    every lock in 0..stages {
+      Int(voyage.has_entered_lock(lock, stages))
+        == Int((old @voyages)[index].has_entered_lock(lock, stages))
+          + Int(lock == at and job.boat == index)
+    }
+  }
 
   operation = Operation { at, action: job.action, boat: job.boat, from: now, until }
   @under_way[at] = operation

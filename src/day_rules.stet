@@ -145,7 +145,16 @@ spec fn Day.no_lock_is_skipped(self) -> Bool {
   every index, voyage in @voyages {
     every at in 0..@water.basins.size {
       @operations.count(operation => operation.at == at and operation.boat == index)
-        == Int(voyage.has_entered(at, @water.basins.size))
+        == Int(voyage.has_entered_lock(at, @water.basins.size))
+    }
+  }
+}
+
+// A boat that's crossing a pound has at least the minimum depth under it.
+spec fn Day.nobody_is_aground(self) -> Bool {
+  every voyage in @voyages {
+    if voyage.place is :cruising(at, _) {
+      not is_short(Shortage { at, need: :entry }, @water.basins)
     }
   }
 }

@@ -95,8 +95,12 @@ pub spec fn due(place: Place) -> Int {
   }
 }
 
-pub spec fn Voyage.has_entered(self, lock: Size, stages: Int) -> Bool {
+pub spec fn Voyage.has_entered_lock(self, lock: Size, stages: Int) -> Bool {
   progress(@place, @boat.heading, stages) > progress(:outside_lock(lock), @boat.heading, stages)
+}
+
+spec fn Voyage.has_entered_pound(self, pound: Size, stages: Int) -> Bool {
+  progress(@place, @boat.heading, stages) > progress(:outside_pound(pound), @boat.heading, stages)
 }
 
 // It arrived no later than the other. If they go the same way, it's farther on, or it's in the same
@@ -135,6 +139,18 @@ pub spec fn Voyage.is_up_to_date(self, now: Int, basins: [Basin]) -> Bool {
 // take no time to cross.
 pub fn Voyage.advance(edit self, now: Int, basins: [Basin]) {
   claim @is_up_to_date(now, basins)
+
+  // It only enters a pound that's deep enough, and then takes the plan's time to cross it.
+  claim every at, basin in basins {
+    cruise = basin.stage.pound.cruise_minutes
+    if @has_entered_pound(at, basins.size) and not (old self).has_entered_pound(at, basins.size) {
+      basin.in_pound >= minimum(basin.stage.pound)
+        and (cruise == 0
+          or @place is :cruising(pound, until) and pound == at and until == now + cruise)
+    }
+  }
+
+  claim if (old self).is_up_to_date(now, basins) { @place == old @place }
 
   @place = @place_by(now, basins)
 }

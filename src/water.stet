@@ -133,6 +133,8 @@ pub spec fn has_received(before: Basin, after: Basin, litres: Int) -> Bool {
 }
 
 pub fn Water.new(flight: [Stage]) -> Water {
+  claim every basin in result.basins { basin.lowest == basin.in_pound and basin.spilled == 0 }
+
   Water { basins: flight.map(stage => Basin.new(stage)) }
 }
 
