@@ -59,14 +59,40 @@ the top pound" is what the day cost the summit.
 
 ## What's proved, and what's tested
 
-Proved, for the simulation of any plan:
-- The water that was there or flowed in equals what's stored, spilled or passed downstream.
-- No pound falls below its minimum depth, or below its starting depth if that's lower, and none rises
-  above its overflow level.
-- A fill that's tried goes ahead exactly when it leaves its pound at the minimum or more.
-- The simulation ends, and its result has each of the plan's boats exactly once.
+Proved, for the simulation of any plan, in litres that the claims work out from the plan themselves:
 
-Only tested, by examples and by comparing random days with a separate plain model: that a fill is
-tried as soon as it's wanted, which pound released water goes to, when water spills, turning and queue
-order, the times, which pound a wait names, and the printed report. Reading the plan, and converting
-its figures to litres, are tested by examples. Indexes and overflow are checked at run time.
+**The water** (src/water.stet)
+- The water that was there or flowed in equals what's stored, spilled or passed downstream. It adds up
+  for each pound too, and a lockful goes only to the next pound down.
+- No pound falls below its minimum depth, or below its starting depth if that's lower, and none rises
+  above its overflow level. A pound spills only what won't fit below that level.
+- A fill that's tried goes ahead exactly when it leaves its pound at the minimum or more.
+
+**The locks and the boats** (src/day.stet, with the rules in src/day_rules.stet)
+- Each fill in the day's list of operations drew one lockful, each emptying that has ended released
+  one, and no lock moved any other water.
+- A boat's waits for water cover just the minutes in which it stood outside a pound that was too
+  shallow, or at an empty lock that its pound couldn't fill. Each names that pound.
+- A lock that a boat is waiting at is never idle, unless it's short of water. So a fill begins in the
+  first minute that it's wanted and has the water.
+- A lock does one thing at a time, for the time that the plan gives. It takes the earliest boat on the
+  side that it's set for, and is only turned, with no boat inside, for one on the other side.
+- A boat passes each lock once, and never enters or crosses a pound that's below its minimum. None is
+  overtaken by one that's going the same way.
+- The result has each of the plan's boats exactly once. A boat's minutes of moving, queueing and waiting
+  for water add up to the time from its arrival until it finished, or until closing.
+
+**The run**
+- Reading the plan from its text, simulating the day, and composing the report and the timeline all end.
+  That leaves out waiting for input or output, and it doesn't say how long they take.
+- The two totals of the water balance are equal, and a reason for stranding is found for just the boats
+  that haven't finished.
+
+The proofs stop at the figures. What the report and the timeline print from them is only tested,
+including their names, counts and sums, and the words and amount of a reason for stranding. Every line
+is compared with a separate plain model on random days, and the layout with examples. Reading the plan,
+refusing a wrong one and the exit codes are tested by examples, and the order of boats that arrive
+together by the model.
+
+Indexes and overflow are checked at run time, so it isn't proved that a run can't end in a panic.
+test/run.sh runs the built program on a large day and on the largest amounts.
