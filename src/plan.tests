@@ -60,3 +60,22 @@ test "names can't repeat" {
   lower = stage.replace("Summit", "Middle")
   expect parse(source("{stage}, {lower}")) fails RepeatedName { kind: "locks", name: "Top" }
 }
+
+fn with_pounds(upper: Str, lower: Str) -> Text {
+  second = stage.replace("Top", "Low").replace("Summit", lower)
+  source("{stage.replace("Summit", upper)}, {second}")
+}
+
+test "nor can names that the report would show alike" {
+  (upper, lower) = each(
+    ("Mill", "Mill "),
+    ("Mill Pound", "Mill\u{a0}Pound"),
+    ("Caf\u{e9}", "Cafe\u{301}"),
+    ("Mill", "Mi\u{200b}ll"),
+  )
+  expect parse(with_pounds(upper, lower)) fails RepeatedName { kind: "pounds", .. }
+}
+
+test "a name that shows as nothing is blank" {
+  expect refusal("Summit", each("\u{ad}", "\u{3164}")) == "flight[0].pound.name: can't be blank"
+}
