@@ -1,3 +1,5 @@
+import random
+
 const stage = """
   \{"pound": \{"name": "Summit", "area_m2": 2000, "start_depth_m": 1.25, "min_depth_m": 1.1,
     "overflow_depth_m": 1.5, "inflow_l_per_s": 2.5}, "lock": \{"name": "Top", "volume_m3": 120.5}}
@@ -78,4 +80,51 @@ test "nor can names that the report would show alike" {
 
 test "a name that shows as nothing is blank" {
   expect refusal("Summit", each("\u{ad}", "\u{3164}")) == "flight[0].pound.name: can't be blank"
+}
+
+// Each is what a reader sees, and the ways to type it.
+const glyphs: List<(Text, List<Text>)> = [
+  ("e", ["e"]),
+  ("E", ["E"]),
+  ("é", ["\u{e9}", "e\u{301}", "e\u{34f}\u{301}"]),
+  (" ", [" ", "\u{a0}", "\u{2009}", "\u{3000}"]),
+  ("", ["\u{ad}", "\u{200b}", "\u{2060}", "\u{fe0f}", "\u{feff}"]),
+]
+
+// A short name as it's typed, and the words that a reader sees in it.
+fn random_name(edit rng: random.Rng) -> (Text, List<Text>) {
+  var typed = "", seen = ""
+  for _ in 0..=rng.below(4) {
+    (glyph, spellings) = glyphs[rng.below(glyphs.size)]
+    typed += spellings[rng.below(spellings.size)]
+    seen += glyph
+  }
+
+  (typed, seen.words().map(word => Text(word)))
+}
+
+fn with_names(kind: Str, first: Str, second: Str) -> Text {
+  match kind {
+    "pounds" => with_pounds(first, second)
+    "locks" => source(
+      "{stage.replace("Top", first)}, {stage.replace("Summit", "Low").replace("Top", second)}"
+    )
+    else => source(boats: "{boat.replace("Ann", first)}, {boat.replace("Ann", second)}")
+  }
+}
+
+test "two names are accepted just when a reader can see them and tell them apart" (seed: u64) {
+  var rng = random.new(seed)
+  for kind in ["pounds", "locks", "boats"] {
+    (first, first_words) = random_name(edit rng)
+    (second, second_words) = random_name(edit rng)
+    text = with_names(kind, first, second)
+    if first_words.is_empty() or second_words.is_empty() {
+      expect parse(text) fails json.Error { .. }
+    } else if first_words == second_words {
+      expect parse(text) fails RepeatedName { .. }
+    } else {
+      expect parse(text) succeeds
+    }
+  }
 }
