@@ -28,6 +28,9 @@
 - Work goes on until closing, and stops where it is. A lock that's filling or emptying then counts as
   holding its lockful.
 - Depths in the report are rounded down to a millimetre. Volumes are exact.
+- Two names count as the same if they differ only in spare spaces, the kind of space, invisible
+  characters or how an accent was typed. Capitals count as a difference. A name with nothing visible is
+  refused as blank.
 - An unknown field in the plan is refused, so that a misspelling can't pass for a default.
 - Nobody plans ahead. A full lock is emptied for a boat below even if it can't then be filled, and
   water is never run down through a lock just to top up a pound.

@@ -4,10 +4,12 @@
 // square metre is one litre. The upper bounds are far beyond any canal, and keep the sums in range.
 
 import json { Json }
+import unicode
 import ./clock { ClockTime, minutes_per_day }
 
 pub type Name = Text
-  where not it.is_blank(), "can't be blank",
+  where it.chars.any(c => not c.is_space() and not unicode.is_default_ignorable(c)),
+    "can't be blank",
     not it.chars.any(c => c.is_unsafe_to_print()), "can't have control characters"
 
 pub type Thousandths = Decimal(3)
@@ -71,12 +73,21 @@ pub fn Lock.litres(self) -> Int { @volume_m3.units }
 
 pub data RepeatedName { kind: Text, name: Text }
 
+// What a reader sees of a name, however its spaces and accents were typed.
+fn appearance(name: Str) -> Text {
+  var visible = ""
+  for c in name.chars {
+    if not unicode.is_default_ignorable(c) { visible.push_char(c) }
+  }
+
+  unicode.nfc(unicode.words(visible).join(" "))
+}
+
 // The report tells things apart by their names alone.
 fn check_distinct(kind: Str, names: [Name]) {
   var seen = Set<Text>()
   for name in names {
-    if seen.has(name) { fail RepeatedName { kind, name } }
-    seen.add(name)
+    if not seen.add(appearance(name)) { fail RepeatedName { kind, name } }
   }
 }
 
