@@ -33,6 +33,7 @@ pub type Day {
   claim @nobody_waited_in_vain()
   claim @locks_do_one_thing_at_a_time()
   claim every operation in @operations { @is_proper(operation) }
+  claim @no_lock_is_turned_in_vain()
   claim @boats_are_in_their_locks()
   claim every voyage in @voyages { voyage.adds_up(@time()) }
   claim @nobody_is_overtaken()

@@ -104,6 +104,25 @@ spec fn Day.is_proper(self, operation: Operation) -> Bool {
     and (voyage.boat.heading is :up) == (operation.action is :fill)
 }
 
+// A lock was only ever worked with no boat inside when one was waiting on the side that it wasn't
+// set for, and none on the other. The boats had all moved for that minute by then.
+spec fn Day.no_lock_is_turned_in_vain(self) -> Bool {
+  every operation in @operations {
+    if operation.boat is none {
+      match @past.get(operation.from - @opens) {
+        some(snapshot) => needs_turning(operation, snapshot.voyages)
+        none => operation.from == @time() and @is_caught_up() and needs_turning(operation, @voyages)
+      }
+    }
+  }
+}
+
+spec fn needs_turning(operation: Operation, voyages: [Voyage]) -> Bool {
+  set_for: Heading = if operation.action is :empty { :down } else { :up }
+  (any voyage in voyages { voyage.place == :outside_lock(operation.at) })
+    and every voyage in voyages { not is_waiting(voyage, operation.at, set_for) }
+}
+
 // A boat is in a lock just while an operation names it. So a lock never has two boats, and has none
 // while it's being turned.
 spec fn Day.boats_are_in_their_locks(self) -> Bool {
