@@ -150,7 +150,12 @@ pub fn Voyage.advance(edit self, now: Int, basins: [Basin]) {
     }
   }
 
+  // It stays put until a step is due, and then it gets farther on.
+  spec before = progress(old @place, (old @boat).heading, basins.size)
   claim if (old self).is_up_to_date(now, basins) { @place == old @place }
+  claim if is_within(old @place, basins.size) and not (old self).is_up_to_date(now, basins) {
+    progress(@place, @boat.heading, basins.size) > before
+  }
 
   @place = @place_by(now, basins)
 }
