@@ -77,14 +77,15 @@ Proved, for the simulation of any plan, in litres that the claims work out from 
   first minute that it's wanted and has the water.
 - A lock does one thing at a time, for the time that the plan gives. It takes the earliest boat on the
   side that it's set for, and is only turned, with no boat inside, for one on the other side.
-- A boat passes each lock once, and never enters or crosses a pound that's below its minimum. None is
-  overtaken by one that's going the same way.
+- A boat passes each lock once, and never enters or crosses a pound that's below its minimum. It takes
+  the plan's time to cross one, and then moves on. None is overtaken by one that's going the same way.
 - The result has each of the plan's boats exactly once. A boat's minutes of moving, queueing and waiting
   for water add up to the time from its arrival until it finished, or until closing.
 
 **The run**
 - Reading the plan from its text, simulating the day, and composing the report and the timeline all end.
-  That leaves out waiting for input or output, and it doesn't say how long they take.
+  None of them can panic, by an overflow, a bad index or otherwise, whatever the text is. That leaves
+  out waiting for input or output, and it doesn't say how much time or memory they take.
 - The two totals of the water balance are equal, and a reason for stranding is found for just the boats
   that haven't finished.
 
@@ -94,5 +95,4 @@ is compared with a separate plain model on random days, and the layout with exam
 refusing a wrong one and the exit codes are tested by examples, and the order of boats that arrive
 together by the model.
 
-Indexes and overflow are checked at run time, so it isn't proved that a run can't end in a panic.
 test/run.sh runs the built program on a large day and on the largest amounts.

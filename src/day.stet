@@ -3,7 +3,7 @@
 
 part day_rules
 
-import ./clock { Minute }
+import ./clock { Minute, minutes_per_day }
 import ./plan { Boat, Heading, Lock, Plan }
 import ./voyage { Place, Shortage, Voyage, holds_up, is_blamed, is_short, is_within }
 import ./water { Basin, Water, lockful }
@@ -28,6 +28,7 @@ pub type Day {
   past: ProofOnly<List<Snapshot>> = proof_only([]),  // For each minute since opening.
 }
   claim @is_well_formed()
+  claim @is_in_range()
   claim @operations_match_the_water()
   claim @waits_are_true()
   claim @nobody_waited_in_vain()
@@ -131,6 +132,9 @@ fn Day.start_operations(edit self) {
 }
 
 fn Day.end_operation(edit self, at: Size) {
+  proved require at < @under_way.size
+  claim @under_way.size == (old @under_way).size
+
   if @under_way[at] is some(operation) and operation.until <= @now() {
     if operation.action is :empty { @water.empty(at) }
     @under_way[at] = none
@@ -166,6 +170,7 @@ fn Day.catch_up(edit self) {
 
 fn Day.spend_minute(edit self) {
   proved require @is_caught_up() and every at in 0..@under_way.size { @is_served(at) }
+  proved require @time() < minutes_per_day
   claim @boats() == (old self).boats() and @water.minutes == old @water.minutes + 1
 
   now = @now()

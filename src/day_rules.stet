@@ -18,6 +18,19 @@ spec fn Day.is_well_formed(self) -> Bool {
     and every at in 0..@under_way.size { @has_sound_work(at) }
 }
 
+// What keeps the day's sums from overflowing, and the report's indexes inside their lists. A lock
+// draws at most one of the largest lockfuls for each minute that it works.
+spec fn Day.is_in_range(self) -> Bool {
+  @water.basins.size > 0
+    and @time() <= minutes_per_day
+    and (every operation in @operations { 0 <= operation.from <= @time() })
+    and (every at, basin in @water.basins {
+      free_at = if @under_way.get(at) is some(some(work)) { work.until } else { @time() }
+      basin.drawn <= 1_000_000_000 * free_at
+    })
+    and every voyage in @voyages { voyage.blames_within(@water.basins.size) }
+}
+
 // A lock that's at work holds its lockful, and its work is in the list and isn't overdue.
 spec fn Day.has_sound_work(self, at: Size) -> Bool {
   some(some(operation)) = @under_way.get(at) else return true
@@ -219,6 +232,7 @@ proof fn keeps_the_lead(
   now: Int,
   basins: [Basin],
 ) {
+  require basins.size > 0, 0 <= now <= minutes_per_day
   require first.leads(second, basins.size)
   require first.is_on_time(now, basins), first.adds_up(now)
   require is_within(first.place, basins.size), is_within(second.place, basins.size)

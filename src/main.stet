@@ -21,6 +21,7 @@ const lost_output: u8 = 3
 // All that a run does between reading its input and printing.
 fn report_on(source: [u8], has_timeline: Bool) -> Text {
   claim terminates
+  claim never panics
 
   day = simulate_day(plan.parse(source))
   var text = report.report(day)

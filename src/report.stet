@@ -38,7 +38,11 @@ fn lock_uses(day: Day) -> List<LockUse> {
   claim every at, lock in result { lock.fills == times_begun(day.operations, at, :fill) }
 
   var uses = List.filled(day.water.basins.size, LockUse {})
-  for operation in day.operations {
+  for done, operation in day.operations {
+    invariant every lock in uses {
+      max(max(lock.boats, lock.fills), max(lock.fills_alone, lock.empties_alone)) <= done
+    }
+
     edit lock = uses[operation.at]
     if operation.action is :fill { lock.fills += 1 }
 

@@ -1,7 +1,7 @@
 // One boat's way through the flight. Pounds and locks go by the position of their stage, so a boat
 // going down takes pound 0, lock 0, pound 1 and so on, and a boat going up takes them in reverse.
 
-import ./clock { Minute }
+import ./clock { Minute, minutes_per_day }
 import ./plan { Boat, Heading }
 import ./water { Basin, lockful, minimum }
 
@@ -23,7 +23,7 @@ pub spec fn is_within(place: Place, stages: Int) -> Bool {
 // A pound has too little water to fill its lock, or to float a boat at all.
 pub type Need = fill | entry
 pub data Shortage { at: Size, need: Need }
-pub data Delay { shortage: Shortage, from: Int, until: Int }
+pub data Delay { shortage: Shortage, from: Minute, until: Minute }
 
 // The pound is below its minimum, or its lock is empty and a fill would take it there.
 pub spec fn is_short(shortage: Shortage, basins: [Basin]) -> Bool {
@@ -52,11 +52,16 @@ pub type Voyage {
   pub readonly delays: List<Delay> = [],
 }
   claim every delay in @delays { delay.from < delay.until }
+  claim @moving >= 0 and @queueing >= 0
 
 pub spec fn is_blamed(delays: [Delay], shortage: Shortage, minute: Int) -> Bool {
   any delay in delays {
     delay.shortage == shortage and delay.from <= minute < delay.until
   }
+}
+
+pub spec fn Voyage.blames_within(self, stages: Int) -> Bool {
+  every delay in @delays { delay.shortage.at < stages }
 }
 
 // A boat that comes early queues until the flight opens.
@@ -138,6 +143,7 @@ pub spec fn Voyage.is_up_to_date(self, now: Int, basins: [Basin]) -> Bool {
 // Takes the boat as far as it can have got by now. That may be several steps, since a pound can
 // take no time to cross.
 pub fn Voyage.advance(edit self, now: Int, basins: [Basin]) {
+  proved require basins.size > 0 and is_within(@place, basins.size) and 0 <= now <= minutes_per_day
   claim @is_up_to_date(now, basins)
 
   // It only enters a pound that's deep enough, and then takes the plan's time to cross it.
@@ -153,7 +159,7 @@ pub fn Voyage.advance(edit self, now: Int, basins: [Basin]) {
   // It stays put until a step is due, and then it gets farther on.
   spec before = progress(old @place, (old @boat).heading, basins.size)
   claim if (old self).is_up_to_date(now, basins) { @place == old @place }
-  claim if is_within(old @place, basins.size) and not (old self).is_up_to_date(now, basins) {
+  claim if not (old self).is_up_to_date(now, basins) {
     progress(@place, @boat.heading, basins.size) > before
   }
 
@@ -161,6 +167,8 @@ pub fn Voyage.advance(edit self, now: Int, basins: [Basin]) {
 }
 
 pub fn Voyage.place_by(self, now: Int, basins: [Basin]) -> Place {
+  proved require basins.size > 0 and is_within(@place, basins.size) and 0 <= now <= minutes_per_day
+
   is_going_down = @boat.heading is :down
   bottom = basins.size - 1
   var place = @place
@@ -212,6 +220,8 @@ pub fn Voyage.shortage(self, basins: [Basin]) -> Shortage? {
 
 // Accounts for the minute that begins now.
 pub fn Voyage.spend_minute(edit self, now: Int, basins: [Basin]) {
+  proved require 0 <= now < minutes_per_day
+  claim if (old self).blames_within(basins.size) { @blames_within(basins.size) }
   claim every shortage: Shortage {
     every minute: Int {
       is_blamed(@delays, shortage, minute)

@@ -1,7 +1,8 @@
 // Where the water is. Only this module moves it, so its claims cover the whole program.
 // Every amount is in litres.
 
-import ./plan { Depth, Flow, Lock, Pound, Stage, Volume }
+import ./clock { minutes_per_day }
+import ./plan { Depth, Flow, Lock, Minutes, Pound, Stage, Volume }
 
 // The claims work out their litres from the plan's own figures, and never by the code's
 // conversions, so that a slip in one of those can't change both sides.
@@ -21,6 +22,9 @@ pub spec fn inflow(pound: Pound, minutes: Int) -> Int {
 // Those count on depths in millimetres, volumes in litres and flows in tenths of a litre a second.
 claim Depth(1).units == 1000, Volume(1).units == 1000, Flow(1).units == 10
 
+// More than a lock can draw in a day. It's proved of every run, and keeps the sums in range.
+const most_drawn = 10_000_000_000_000
+
 // The water in one pound and in the lock at its lower end.
 pub type Basin {
   pub readonly stage: Stage,
@@ -31,7 +35,7 @@ pub type Basin {
   pub readonly drawn: Int = 0,  // All that the lock has taken from the pound.
 }
   claim @lowest <= @in_pound <= brim(@stage.pound)
-  claim @spilled >= 0
+  claim @spilled >= 0 and 0 <= @drawn <= most_drawn
 
   // A pound never falls below its minimum, or below its start if that is lower.
   claim @lowest >= min(minimum(@stage.pound), litres_at(@stage.pound, @stage.pound.start_depth_m))
@@ -85,9 +89,9 @@ fn Basin.receive(edit self, litres: Int) {
 }
 
 pub type Water {
-  pub readonly basins: List<Basin>,  // From the top of the flight to the bottom.
-  pub readonly downstream: Int = 0,  // What the bottom lock has released.
-  pub readonly minutes: Int = 0,     // How long the inflows have run.
+  pub readonly basins: List<Basin>,   // From the top of the flight to the bottom.
+  pub readonly downstream: Int = 0,   // What the bottom lock has released.
+  pub readonly minutes: Minutes = 0,  // How long the inflows have run.
 }
   // All that was there or has flowed in is stored, spilled or passed downstream.
   claim @basins.sum(basin => basin.in_pound + basin.in_lock() + basin.spilled) + @downstream
@@ -139,6 +143,7 @@ pub fn Water.new(flight: [Stage]) -> Water {
 }
 
 pub fn Water.flow_for_a_minute(edit self) {
+  proved require @minutes < minutes_per_day
   claim @minutes == old @minutes + 1
   claim every at, basin in @basins {
     has_received((old @basins)[at], basin, inflow(basin.stage.pound, 1))
@@ -151,6 +156,7 @@ pub fn Water.flow_for_a_minute(edit self) {
 // Fills an empty lock from the pound above. Returns false if the pound can't spare the water.
 pub fn Water.try_fill(edit self, at: Size) -> Bool {
   require at < @basins.size and not @basins[at].is_lock_full
+  proved require @basins[at].drawn + lockful(@basins[at].stage.lock) <= most_drawn
 
   // The fill goes ahead exactly when it leaves the pound deep enough.
   spec before = (old @basins)[at]
@@ -173,6 +179,7 @@ pub fn Water.try_fill(edit self, at: Size) -> Bool {
 
 fn Basin.draw(edit self) {
   require @shortfall() == 0
+  proved require @drawn + lockful(@stage.lock) <= most_drawn
 
   @in_pound -= @stage.lock.litres()
   @drawn += @stage.lock.litres()
