@@ -19,16 +19,15 @@ fn depth(basin: Basin, litres: Int) -> Text {
 }
 
 // A table whose first columns are words, and whose others are figures. With no rows, it's left out.
-fn section(title: Str, headings: [Str], word_columns: Int, rows: [List<Text>]) -> Text {
+fn section(title: Str, headings: [Str], word_columns: Int, take rows: List<List<Text>>) -> Text {
   if rows.is_empty() { return "" }
 
   alignments = List.filled_by(headings.size, at => {
     if at < word_columns { Align.left } else { Align.right }
   })
 
-  var lines: List<List<Text>> = [headings.map(heading => Text(heading))]
-  lines.extend(rows)
-  "\n{title}\n{unicode.format_table(lines, alignments)}"
+  rows.insert(0, headings.map(heading => Text(heading)))
+  "\n{title}\n{unicode.format_table(rows, alignments)}"
 }
 
 type LockUse { boats: Int = 0, fills: Int = 0, fills_alone: Int = 0, empties_alone: Int = 0 }
