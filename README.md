@@ -9,7 +9,8 @@ waits, the pound behind each wait for water, the boats left stranded, and where 
 
 `--timeline` also lists every filling and emptying. The exit code is 0 for a report, even with
 stranded boats, 1 for a mistake in the plan, 2 for a wrong command line or a file that can't be read,
-and 3 if the report couldn't be written.
+and 3 if the report couldn't be written. If its reader stops early, as `head` does, the command ends
+quietly with 141, like other tools.
 
 ## The plan
 

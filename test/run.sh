@@ -1,5 +1,6 @@
 #!/bin/sh
-# Runs the built program, $PROGRAM, on a large day, on the largest amounts, and with a full disk.
+# Runs the built program, $PROGRAM, on a large day, on the largest amounts, with a full disk and
+# with a closed pipe.
 set -eu
 
 expect_line() {
@@ -49,3 +50,8 @@ if [ -c /dev/full ]; then
   "$PROGRAM" busy.json > /dev/full 2> err || code=$?
   [ "$code" = 3 ]
 fi
+
+# A reader that stops early ends the run quietly, but not as a success.
+{ "$PROGRAM" busy.json 2> err || echo $? > code; } | head -n 1 > out
+[ "$(cat code)" = 141 ]
+[ ! -s err ]
