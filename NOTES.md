@@ -3,11 +3,19 @@
 ## Open questions about the spec
 - **Where does spilled water go?** The spec counts it apart from what's stored or passed
   downstream, so here it leaves the flight. On a canal whose weirs feed the next pound, the lower
-  pounds would have more water than this program gives them.
+  pounds would have more water than this program gives them. It can decide the day: a boat may be
+  stranded for want of 100 m³ while the pound above spills thousands.
 - **May a pound start below its minimum depth?** Here it may, as after a drought. Nothing is drawn
   from it, and no boat enters it, until it has recovered.
 - **When can't a boat finish?** Here, when it isn't through by closing time, for whatever reason.
   The report says which reason.
+- **Where does a boat wait when the pound below its lock is too shallow?** Here it waits between the
+  two, and the lock goes on passing boats, whose lockfuls top the pound up. On a real canal it would
+  stay in the chamber and block the lock. This only arises if a pound starts below its minimum.
+- **Should a full lock be emptied for a boat below when it can't then be filled?** Here it is, since
+  nobody plans ahead. That can strand a boat that comes from above a minute later, and could have used
+  the lockful. Keeping the lock full until the pound can refill it would save that boat, but delay the
+  one below by an emptying and hold water back from the pounds below.
 
 ## Rules that must always hold
 1. No fill leaves a pound below its minimum depth.
@@ -30,7 +38,6 @@
 - Depths in the report are rounded down to a millimetre. Volumes are exact.
 - Two names count as the same if they differ only in spare spaces, the kind of space, invisible
   characters or how an accent was typed. Capitals count as a difference. A name with nothing visible is
-  refused as blank.
+  refused as blank. A Latin letter and a Cyrillic one that looks like it count as different.
 - An unknown field in the plan is refused, so that a misspelling can't pass for a default.
-- Nobody plans ahead. A full lock is emptied for a boat below even if it can't then be filled, and
-  water is never run down through a lock just to top up a pound.
+- Water is never run down through a lock just to top up a pound.
