@@ -149,6 +149,7 @@ fn Day.move_boats(edit self) {
   spec before = @voyages
   for edit voyage in @voyages { voyage.advance(now, @water.basins) }
 
+  // Every boat has moved by the same minute and the same water, which is why they keep their order.
   prove every index, voyage in @voyages {
     voyage.boat == before[index].boat and voyage.place == before[index].place_by(now, @water.basins)
   }
