@@ -1,21 +1,9 @@
 # Notes
 
 ## Open questions about the spec
-- **Where does spilled water go?** The spec counts it apart from what's stored or passed
-  downstream, so here it leaves the flight. On a canal whose weirs feed the next pound, the lower
-  pounds would have more water than this program gives them. It can decide the day: a boat may be
-  stranded for want of 100 m³ while the pound above spills thousands.
-- **May a pound start below its minimum depth?** Here it may, as after a drought. Nothing is drawn
-  from it, and no boat enters it, until it has recovered.
-- **When can't a boat finish?** Here, when it isn't through by closing time, for whatever reason.
-  The report says which reason.
 - **Where does a boat wait when the pound below its lock is too shallow?** Here it waits between the
   two, and the lock goes on passing boats, whose lockfuls top the pound up. On a real canal it would
   stay in the chamber and block the lock. This only arises if a pound starts below its minimum.
-- **Should a full lock be emptied for a boat below when it can't then be filled?** Here it is, since
-  nobody plans ahead. That can strand a boat that comes from above a minute later, and could have used
-  the lockful. Keeping the lock full until the pound can refill it would save that boat, but delay the
-  one below by an emptying and hold water back from the pounds below.
 
 ## Rules that must always hold
 1. No fill leaves a pound below its minimum depth.
@@ -28,6 +16,11 @@
 7. The run always ends.
 
 ## Other rules
+- Spilled water leaves the flight, and doesn't feed the next pound.
+- A pound may start below its minimum depth, as after a drought. Nothing is drawn from it, and no boat
+  enters it, until it has recovered.
+- A boat that isn't through by closing is stranded, whatever the reason.
+- A full lock is emptied for a boat below even when it can't then be refilled.
 - Boats are listed in order of arrival, and those that arrive together keep the file's order.
 - The starting depths are those at opening. A boat that comes earlier counts as queueing until then,
   and one that comes after closing is stranded.

@@ -4,9 +4,24 @@ import server/scenarios { CommandResult, run_command }
 const example: Str = embed "../examples/dry-summit.json"
 const example_report: Str = embed "../examples/dry-summit.txt"
 
+// The owner's cases. Each is a plan, NAME.json, and its report with the timeline, NAME.txt.
+const cases = embed "../cases/"
+
 fn with_tool(scene: fn()) {
   files: [(Str, [u8])] = [("day.json", example)]
   scenarios.run(main, autostart: false, files: files, scene)
+}
+
+fn case_file(name: Str) -> Text {
+  (_, bytes) = cases.first_where(file => file.0 == name) else panic("there's no {name}")
+  bytes.utf8() else panic("{name} isn't text")
+}
+
+fn expect_case(name: Str) {
+  with_tool(() => {
+    expect run_command("--timeline -", input: case_file("{name}.json"))
+      == CommandResult { stdout: case_file("{name}.txt") }
+  })
 }
 
 test "the example, from a file or from standard input" with scenarios {
@@ -55,4 +70,8 @@ test "a missing file or a wrong command line exits with 2" with scenarios {
     expect run_command("").exit_code == 2
     expect run_command("day.json --nope").exit_code == 2
   })
+}
+
+test "a full lock is emptied for a boat below, even if it can't be refilled" with scenarios {
+  expect_case("emptied-for-boat-below")
 }
