@@ -75,3 +75,24 @@ test "a missing file or a wrong command line exits with 2" with scenarios {
 test "a full lock is emptied for a boat below, even if it can't be refilled" with scenarios {
   expect_case("emptied-for-boat-below")
 }
+
+test "a boat that can't leave its lock blocks it, and strands those behind" with scenarios {
+  expect_case("blocked-all-day")
+}
+
+test "a blocked lock starts its next job in the minute that the boat leaves" with scenarios {
+  expect_case("blocked-until-inflow")
+}
+
+test "a boat leaves at once if its lockful brings the pound just to its minimum" with scenarios {
+  expect_case("lockful-just-enough")
+  expect_case("lockful-a-litre-short")
+}
+
+test "a blocked lock's waits name the pound below, even if the one above is low" with scenarios {
+  expect_case("blocked-and-low-above")
+}
+
+test "other locks work as usual while one is blocked" with scenarios {
+  expect_case("blocked-with-others-working")
+}
