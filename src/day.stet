@@ -36,6 +36,7 @@ pub type Day {
   claim every operation in @operations { @is_proper(operation) }
   claim @no_lock_is_turned_in_vain()
   claim @boats_are_in_their_locks()
+  claim @no_lock_works_with_a_boat_left_inside()
   claim every voyage in @voyages { voyage.adds_up(@time()) }
   claim @nobody_is_overtaken()
   claim @no_lock_is_skipped()

@@ -151,6 +151,18 @@ spec fn Day.boats_are_in_their_locks(self) -> Bool {
   }
 }
 
+// While a lock fills or empties, the only boat in its chamber is the one that it's carrying, if
+// any.
+spec fn Day.no_lock_works_with_a_boat_left_inside(self) -> Bool {
+  every index, voyage in @voyages {
+    every at in 0..@under_way.size {
+      if @under_way[at] is some(operation) and voyage.is_in_chamber(at, @water.basins.size) {
+        operation.boat == index
+      }
+    }
+  }
+}
+
 // The day's operations may become these, with one more at this lock. It's only worked for a boat
 // that's waiting there, and only turned if it's set for none of them.
 spec fn Day.should_begin(self, at: Size, operations: [Operation]) -> Bool {

@@ -102,18 +102,28 @@ fn Model.move_boat(edit self, index: Int, now: Int) {
   @boats[index] = boat
 }
 
-// Returns true if boats want the lock, and it stands idle for lack of water.
-fn Model.work_lock(edit self, at: Int, now: Int) -> Bool {
+// The leg that a boat is waiting for, if the lock has done with it and it's still in the chamber.
+pub fn Model.blockage(self, at: Int, now: Int) -> Leg? {
+  inside = try @boats.first_where(boat => boat.leg == :lock(at) and boat.finished is none)
+  if inside.free_at > now { return none }
+
+  inside.route[0]
+}
+
+// If boats want the lock and it stands idle, returns the leg that lacks the water.
+fn Model.work_lock(edit self, at: Int, now: Int) -> Leg? {
+  if @stages[at].free_at > now or (@stages[at].above + @stages[at].below).is_empty() { return none }
+  if @blockage(at, now) is some(leg) { return leg }
+
   lock = @plan.flight[at].lock
   has_water = @spare(at) >= lock.volume_m3.units
   edit stage = @stages[at]
-  if stage.free_at > now or (stage.above + stage.below).is_empty() { return false }
 
   if stage.is_full {
     stage.is_emptying = true
     stage.free_at = now + lock.empty_minutes
   } else {
-    if not has_water { return true }
+    if not has_water { return :lock(at) }
     stage.water -= lock.volume_m3.units
     stage.used += lock.volume_m3.units
     stage.lowest = min(stage.lowest, stage.water)
@@ -134,7 +144,7 @@ fn Model.work_lock(edit self, at: Int, now: Int) -> Bool {
 
   is_fill = not stage.is_emptying
   @jobs.push(ModelJob { start: now, end: stage.free_at, at, is_fill, boat: carried })
-  false
+  none
 }
 
 fn Model.run(edit self) {
@@ -152,8 +162,8 @@ fn Model.run(edit self) {
     for index in 0..@boats.size { @move_boat(index, now) }
     if now == closes { return }
 
-    var is_dry = List<Bool>()
-    for at in 0..@stages.size { is_dry.push(@work_lock(at, now)) }
+    var lacking = List<Leg?>()
+    for at in 0..@stages.size { lacking.push(@work_lock(at, now)) }
 
     for edit boat in @boats {
       if boat.boat.arrives.minute > now or boat.finished is not none { continue }
@@ -163,8 +173,9 @@ fn Model.run(edit self) {
       }
 
       match boat.route[0] {
-        :lock(at) if not is_dry[at] => boat.queueing += 1
-        :lock(_) | :pound(_) => boat.waits.push((now, boat.route[0]))
+        :lock(at) if lacking[at] is some(leg) => boat.waits.push((now, leg))
+        :lock(_) => boat.queueing += 1
+        :pound(_) => boat.waits.push((now, boat.route[0]))
       }
     }
 
@@ -225,6 +236,16 @@ pub fn uneven_plan(seed: u64) -> Plan {
   Plan { ..day_plan, closes: ClockTime { minute: day_plan.opens.minute + 1 + rng.below(100) } }
 }
 
+// Many pounds start too shallow to enter, often by more than a lockful, so boats are held in locks.
+pub fn drought_plan(seed: u64) -> Plan {
+  var rng = random.new(~seed), day_plan = random_plan(seed)
+  for edit stage in day_plan.flight[1..] {
+    stage.pound.start_depth_m = Thousandths.units([500, 800, 900, 950, 1200][rng.below(5)])
+  }
+
+  day_plan
+}
+
 pub fn modelled(plan: Plan) -> Model {
   var model = Model.new(plan)
   model.run()
@@ -256,6 +277,7 @@ fn expect_as_modelled(day_plan: Plan) {
 test "the boats and the water end up as in the model" (seed: u64) {
   expect_as_modelled(random_plan(seed))
   expect_as_modelled(uneven_plan(seed))
+  expect_as_modelled(drought_plan(seed))
 }
 
 test "so do they with figures from the ends of their ranges" (day_plan: Plan) {

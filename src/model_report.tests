@@ -2,7 +2,7 @@
 // same day. Spacing is left to the example in main.tests.
 
 import ./day { simulate_day }
-import ./model { Leg, Model, ModelBoat, litres, modelled, random_plan, uneven_plan }
+import ./model { Leg, Model, ModelBoat, drought_plan, litres, modelled, random_plan, uneven_plan }
 import ./report { report, timeline }
 
 fn time(minute: Int) -> Text {
@@ -73,8 +73,8 @@ fn water_waits(model: Model) -> List<Text> {
 }
 
 fn at_closing(model: Model, boat: ModelBoat) -> Text {
-  flight = model.plan.flight
-  if boat.free_at > model.plan.closes.minute {
+  (flight, closes) = (model.plan.flight, model.plan.closes.minute)
+  if boat.free_at > closes {
     return match boat.leg {
       none => "arrives after closing"
       some(:pound(at)) => "still crossing {flight[at].pound.name}"
@@ -82,7 +82,8 @@ fn at_closing(model: Model, boat: ModelBoat) -> Text {
     }
   }
 
-  match boat.route[0] {
+  blockage = if boat.route[0] is :lock(at) { model.blockage(at, closes) } else { none }
+  match blockage else boat.route[0] {
     :pound(at) => {
       "{flight[at].pound.name} is too shallow to enter, by {thousandths(-model.spare(at))} m³"
     }
@@ -171,7 +172,7 @@ fn expect_lines(text: Str, expected: [Text]) {
 }
 
 test "the report and the timeline say just what the model does" (seed: u64) {
-  model = modelled(if each(false, true) { uneven_plan(seed) } else { random_plan(seed) })
+  model = modelled(each(random_plan(seed), uneven_plan(seed), drought_plan(seed)))
   day = simulate_day(model.plan)
   about_boats = summary(model) + passages(model) + water_waits(model) + stranded(model)
   expect_lines(report(day), about_boats + locks(model) + pounds_and_balance(model))

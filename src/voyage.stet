@@ -108,6 +108,16 @@ spec fn Voyage.has_entered_pound(self, pound: Size, stages: Int) -> Bool {
   progress(@place, @boat.heading, stages) > progress(:outside_pound(pound), @boat.heading, stages)
 }
 
+// The boat has got into this lock, and not yet into the water beyond it. There's nowhere between.
+pub spec fn Voyage.is_in_chamber(self, lock: Size, stages: Int) -> Bool {
+  has_left = match @boat.heading {
+    :down => @has_entered_pound(lock + 1, stages) or @place is :finished(_)
+    :up => @has_entered_pound(lock, stages)
+  }
+
+  @has_entered_lock(lock, stages) and not has_left
+}
+
 // It arrived no later than the other. If they go the same way, it's farther on, or it's in the same
 // place and is done there no later.
 pub spec fn Voyage.leads(self, other: Voyage, stages: Int) -> Bool {
