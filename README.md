@@ -52,7 +52,10 @@ last lock is open water. Boats travel the whole flight, `up` or `down`.
 - A fill takes the whole lockful from the pound above as it starts, and waits until that leaves the
   pound at its minimum depth or more. An emptying releases the lockful below as it ends.
 - Water above a pound's overflow level is spilled, and leaves the flight.
-- A boat waits outside a pound that's below its minimum depth.
+- No boat enters a pound that's below its minimum depth. A boat that has been lowered stays in the
+  chamber until the pound below is at its minimum or more, counting the lockful just released.
+- Until then the lock is blocked and starts nothing, and every boat in it or at it is waiting for water
+  in the pound below. It may start its next job in the minute that the boat leaves.
 - A boat that isn't through by closing is stranded, and the report says where and why.
 
 "Water used" adds up every fill, so water that descends three locks counts three times. "Drawn from
@@ -72,10 +75,14 @@ Proved, for the simulation of any plan, in litres that the claims work out from 
 **The locks and the boats** (src/day.stet, with the rules in src/day_rules.stet)
 - Each fill in the day's list of operations drew one lockful, each emptying that has ended released
   one, and no lock moved any other water.
-- A boat's waits for water cover just the minutes in which it stood outside a pound that was too
-  shallow, or at an empty lock that its pound couldn't fill. Each names that pound.
-- A lock that a boat is waiting at is never idle, unless it's short of water. So a fill begins in the
-  first minute that it's wanted and has the water.
+- A lock never fills or empties with a boat inside, other than the one that it's carrying. A boat counts
+  as inside until it has entered the water beyond. A lock is blocked just while a lowered boat is held
+  in it, which is just while the pound below is too shallow.
+- A boat's waits for water cover just the minutes in which it stood outside a top pound that was too
+  shallow, in or at a blocked lock, or at an empty lock that its pound couldn't fill. Each names that
+  pound, which for a blocked lock is always the one below.
+- A lock that a boat is waiting at is never idle, unless it's short of water or blocked. So a fill
+  begins in the first minute that it's wanted, has the water and isn't blocked.
 - A lock does one thing at a time, for the time that the plan gives. It takes the earliest boat on the
   side that it's set for, and is only turned, with no boat inside, for one on the other side.
 - A boat passes each lock once, and never enters or crosses a pound that's below its minimum. It takes

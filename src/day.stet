@@ -24,6 +24,7 @@ pub type Day {
   pub readonly water: Water,
   pub readonly voyages: List<Voyage>,                // In order of arrival.
   pub readonly operations: List<Operation> = [],     // In the order that they began.
+  pub readonly blocked: List<Bool>,                  // For each lock, whether a boat is held in it.
   under_way: List<Operation?>,                       // For each lock.
   past: ProofOnly<List<Snapshot>> = proof_only([]),  // For each minute since opening.
 }
@@ -37,10 +38,13 @@ pub type Day {
   claim @no_lock_is_turned_in_vain()
   claim @boats_are_in_their_locks()
   claim @no_lock_works_with_a_boat_left_inside()
+  claim marks_held_boats(@blocked, @voyages)
+  claim every snapshot in @past { marks_held_boats(snapshot.blocked, snapshot.voyages) }
   claim every voyage in @voyages { voyage.adds_up(@time()) }
   claim @nobody_is_overtaken()
   claim @no_lock_is_skipped()
   claim @nobody_is_aground()
+  claim every voyage in @voyages { voyage.has_somewhere_to_be(@water.basins) }
 
 fn Day.now(self) -> Int { @opens + @water.minutes }
 
@@ -93,7 +97,7 @@ fn Day.start_operation(edit self, at: Size, waiting: Waiting) {
   claim @operations == old @operations or (old self).should_begin(at, @operations)
   claim @boats() == (old self).boats() and @water.minutes == old @water.minutes
 
-  if @under_way[at] is not none { return }
+  if @under_way[at] is not none or @blocked[at] { return }
 
   now = @now()
   job = next_job(@water.basins[at].is_lock_full, waiting) else return
@@ -148,7 +152,11 @@ fn Day.move_boats(edit self) {
 
   now = @now()
   spec before = @voyages
-  for edit voyage in @voyages { voyage.advance(now, @water.basins) }
+  @blocked = List.filled(@blocked.size, false)
+  for edit voyage in @voyages {
+    voyage.advance(now, @water.basins)
+    if voyage.place is :held_in_lock(at) { @blocked[at] = true }
+  }
 
   // Every boat has moved by the same minute and the same water, which is why they keep their order.
   prove every index, voyage in @voyages {
@@ -176,10 +184,13 @@ fn Day.spend_minute(edit self) {
   claim @boats() == (old self).boats() and @water.minutes == old @water.minutes + 1
 
   now = @now()
-  @past = proof_only(@past + [Snapshot { basins: @water.basins, voyages: @voyages }])
-  prove every voyage in @voyages { has_reason(voyage.place, now, @water.basins, @operations) }
+  @past =
+    proof_only(@past + [Snapshot { basins: @water.basins, voyages: @voyages, blocked: @blocked }])
+  prove every voyage in @voyages {
+    has_reason(voyage.place, now, @water.basins, @blocked, @operations)
+  }
 
-  for edit voyage in @voyages { voyage.spend_minute(now, @water.basins) }
+  for edit voyage in @voyages { voyage.spend_minute(now, @water.basins, @blocked) }
   @water.flow_for_a_minute()
 }
 
@@ -202,6 +213,7 @@ pub fn simulate_day(plan: Plan) -> Day {
     opens: plan.opens.minute,
     water: Water.new(plan.flight),
     voyages: arrivals.map(boat => Voyage.new(boat, plan.opens.minute)),
+    blocked: List.filled(plan.flight.size, false),
     under_way: List.filled(plan.flight.size, none),
   }
 

@@ -3,7 +3,7 @@
 part of day
 
 // Where the water and the boats were during one minute.
-spec data Snapshot { basins: [Basin], voyages: [Voyage] }
+spec data Snapshot { basins: [Basin], voyages: [Voyage], blocked: [Bool] }
 
 spec fn Day.time(self) -> Int { @opens + @water.minutes }
 spec fn Day.boats(self) -> [Boat] { @voyages.map(voyage => voyage.boat) }
@@ -11,8 +11,11 @@ spec fn Day.boats(self) -> [Boat] { @voyages.map(voyage => voyage.boat) }
 // The day's lists agree with each other. The rules below rest on this.
 spec fn Day.is_well_formed(self) -> Bool {
   @under_way.size == @water.basins.size
+    and @blocked.size == @water.basins.size
     and @past.size == @water.minutes
-    and (every snapshot in @past { snapshot.voyages.size == @voyages.size })
+    and (every snapshot in @past {
+      snapshot.voyages.size == @voyages.size and snapshot.blocked.size == @blocked.size
+    })
     and (every operation in @operations { operation.at < @water.basins.size })
     and (every voyage in @voyages { is_within(voyage.place, @water.basins.size) })
     and every at in 0..@under_way.size { @has_sound_work(at) }
@@ -69,26 +72,41 @@ spec fn Day.waits_are_true(self) -> Bool {
 
 spec fn was_held_up(past: [Snapshot], minute: Int, index: Int, shortage: Shortage) -> Bool {
   snapshot = past.get(minute) else return false
-  snapshot.voyages.get(index) is some(voyage) and holds_up(shortage, voyage.place, snapshot.basins)
+  snapshot.voyages.get(index) is some(voyage)
+    and holds_up(shortage, voyage.place, snapshot.basins, snapshot.blocked)
 }
 
-// No boat ever stood still for a minute unless it lacked water, or its lock was at work. So a fill
-// begins in the first minute that it's wanted and has the water.
+// No boat ever stood still for a minute unless it lacked water, or its lock was at work or blocked.
+// So a fill begins in the first minute that it's wanted, has the water and isn't blocked.
 spec fn Day.nobody_waited_in_vain(self) -> Bool {
   every minute, snapshot in @past {
     every voyage in snapshot.voyages {
       voyage.is_up_to_date(@opens + minute, snapshot.basins)
-        and has_reason(voyage.place, @opens + minute, snapshot.basins, @operations)
+        and has_reason(
+          voyage.place,
+          @opens + minute,
+          snapshot.basins,
+          snapshot.blocked,
+          @operations,
+        )
     }
   }
 }
 
-// If the boat is outside a lock, that lacks the water to fill or is already at work.
-spec fn has_reason(place: Place, minute: Int, basins: [Basin], operations: [Operation]) -> Bool {
+// If the boat is outside a lock, that is blocked, lacks the water to fill or is already at work.
+spec fn has_reason(
+  place: Place,
+  minute: Int,
+  basins: [Basin],
+  blocked: [Bool],
+  operations: [Operation],
+) -> Bool {
   :outside_lock(at) = place else return true
-  is_short(Shortage { at, need: :fill }, basins) or any operation in operations {
-    operation.at == at and operation.from <= minute < operation.until
-  }
+  blocked.get(at) == true
+    or is_short(Shortage { at, need: :fill }, basins)
+    or any operation in operations {
+      operation.at == at and operation.from <= minute < operation.until
+    }
 }
 
 // Each of a lock's operations ends before its next begins.
@@ -136,8 +154,7 @@ spec fn needs_turning(operation: Operation, voyages: [Voyage]) -> Bool {
     and every voyage in voyages { not is_waiting(voyage, operation.at, set_for) }
 }
 
-// A boat is in a lock just while an operation names it. So a lock never has two boats, and has none
-// while it's being turned.
+// A boat is being raised or lowered just while an operation names it.
 spec fn Day.boats_are_in_their_locks(self) -> Bool {
   every index, voyage in @voyages {
     every at, work in @under_way {
@@ -160,6 +177,13 @@ spec fn Day.no_lock_works_with_a_boat_left_inside(self) -> Bool {
         operation.boat == index
       }
     }
+  }
+}
+
+// A lock is blocked just while a boat is held in it.
+spec fn marks_held_boats(blocked: [Bool], voyages: [Voyage]) -> Bool {
+  every at, is_blocked in blocked {
+    is_blocked == any voyage in voyages { voyage.place == :held_in_lock(at) }
   }
 }
 
@@ -211,9 +235,10 @@ spec fn Day.is_caught_up(self) -> Bool {
     and every voyage in @voyages { voyage.is_up_to_date(@time(), @water.basins) }
 }
 
-// The lock is at work, or it lacks the water, or no boat wants it.
+// The lock is at work or blocked, or it lacks the water, or no boat wants it.
 spec fn Day.is_served(self, at: Size) -> Bool {
   @under_way.get(at) is some(some(_))
+    or @blocked.get(at) == true
     or is_short(Shortage { at, need: :fill }, @water.basins)
     or every voyage in @voyages { voyage.place != :outside_lock(at) }
 }
@@ -246,6 +271,7 @@ proof fn keeps_the_lead(
 ) {
   require basins.size > 0, 0 <= now <= minutes_per_day
   require first.leads(second, basins.size)
+  require first.has_somewhere_to_be(basins), second.has_somewhere_to_be(basins)
   require first.is_on_time(now, basins), first.adds_up(now)
   require is_within(first.place, basins.size), is_within(second.place, basins.size)
   require moved_first.boat == first.boat, moved_first.place == first.place_by(now, basins)

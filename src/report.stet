@@ -61,6 +61,9 @@ fn summary(day: Day) -> Text {
   used = day.water.basins.sum(basin => i128(basin.drawn))
   from_top = day.water.basins[0].drawn
   delayed = day.voyages.count(voyage => not voyage.delays.is_empty())
+
+  // No boat waits for more than a day, so the sum can't overflow.
+  prove every voyage in day.voyages { 0 <= voyage.minutes_delayed() <= clock.minutes_per_day }
   minutes = day.voyages.sum(voyage => voyage.minutes_delayed())
   """
     Boats: {finished} finished, {day.voyages.size - finished} stranded
@@ -135,16 +138,18 @@ fn describe_shortage(shortage: Shortage, basins: [Basin]) -> Text {
 }
 
 // Returns none for a boat that finished.
-fn why_stranded(voyage: Voyage, basins: [Basin]) -> Text? {
+fn why_stranded(voyage: Voyage, basins: [Basin], blocked: [Bool]) -> Text? {
   claim (result is none) == (voyage.place is :finished(_))
 
-  if voyage.shortage(basins) is some(shortage) { return describe_shortage(shortage, basins) }
+  if voyage.shortage(basins, blocked) is some(shortage) {
+    return describe_shortage(shortage, basins)
+  }
 
   match voyage.place {
     :expected => "arrives after closing"
     :outside_pound(at) | :cruising(at, _) => "still crossing {basins[at].stage.pound.name}"
     :outside_lock(at) => "still queueing at {basins[at].stage.lock.name}"
-    :in_lock(at, _) => "still in {basins[at].stage.lock.name}"
+    :in_lock(at, _) | :held_in_lock(at) => "still in {basins[at].stage.lock.name}"
     :finished(_) => none
   }
 }
@@ -152,7 +157,9 @@ fn why_stranded(voyage: Voyage, basins: [Basin]) -> Text? {
 fn stranded(day: Day) -> Text {
   var rows = List<List<Text>>()
   for voyage in day.voyages {
-    if why_stranded(voyage, day.water.basins) is some(why) { rows.push([voyage.boat.name, why]) }
+    if why_stranded(voyage, day.water.basins, day.blocked) is some(why) {
+      rows.push([voyage.boat.name, why])
+    }
   }
 
   section("Stranded", ["Boat", "At closing"], 2, rows)

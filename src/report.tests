@@ -5,7 +5,7 @@ import ./samples { boat, plan_of, stage }
 // Why a boat that comes to go down at 00:10 is stranded.
 fn fate(take top: Stage, closes: Int = 600) -> Text? {
   day = simulate_day(plan_of([top], [boat("Ann", 10, :down)], closes: closes))
-  why_stranded(day.voyages[0], day.water.basins)
+  why_stranded(day.voyages[0], day.water.basins, day.blocked)
 }
 
 expect cubic_metres(0) == "0.000"
@@ -38,7 +38,7 @@ fn fate_below(take low: Stage, closes: Int) -> Text? {
   day = simulate_day(
     plan_of([stage("Top", starts: :full), low], [boat("Ann", 0, :down)], 0, closes)
   )
-  why_stranded(day.voyages[0], day.water.basins)
+  why_stranded(day.voyages[0], day.water.basins, day.blocked)
 }
 
 test "a boat that's stranded lower down is told that pound or lock, and not the top one" {
@@ -52,6 +52,20 @@ test "a boat that's stranded lower down is told that pound or lock, and not the 
     == "Low Pound is too shallow to enter, by 50.000 m³"
   expect fate_below(stage("Low", depth: 0.97), 30)
     == "Low Pound is too low to fill Low Lock, by 30.000 m³"
+}
+
+test "a boat that's lowered just at closing blocks the lock for the one behind" {
+  flight = [stage("Top", starts: :full), stage("Low", depth: 0.85)]
+  day = simulate_day(plan_of(flight, [boat("Ann", 0, :down), boat("Bob", 0, :down)], closes: 10))
+  expect water_waits(day) == ""
+  expect stranded(day) == """
+
+    Stranded
+    Boat  At closing
+    Ann   Low Pound is too shallow to enter, by 50.000 m³
+    Bob   Low Pound is too shallow to enter, by 50.000 m³
+
+    """
 }
 
 test "each wait names its own pound and cause, even if one follows another at once" {

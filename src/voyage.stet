@@ -11,11 +11,13 @@ pub type Place =
   | cruising(at: Size, until: Int)
   | outside_lock(at: Size)
   | in_lock(at: Size, until: Int)
+  | held_in_lock(at: Size)  // It has been lowered, and waits in the chamber for the pound below.
   | finished(minute: Int)
 
 pub spec fn is_within(place: Place, stages: Int) -> Bool {
   match place {
     :outside_pound(at) | :cruising(at, _) | :outside_lock(at) | :in_lock(at, _) => at < stages
+    :held_in_lock(at) => at + 1 < stages
     :expected | :finished(_) => true
   }
 }
@@ -36,10 +38,15 @@ pub spec fn is_short(shortage: Shortage, basins: [Basin]) -> Bool {
 }
 
 // A boat is held up by the pound that it would enter next, or by the one that fills its next lock.
-pub spec fn holds_up(shortage: Shortage, place: Place, basins: [Basin]) -> Bool {
-  is_short(shortage, basins) and match shortage.need {
-    :entry => place == :outside_pound(shortage.at)
-    :fill => place == :outside_lock(shortage.at)
+// But if that lock is blocked, it's held up by the pound below, like the boat in the chamber.
+pub spec fn holds_up(shortage: Shortage, place: Place, basins: [Basin], blocked: [Bool]) -> Bool {
+  is_short(shortage, basins) and match place {
+    :outside_pound(at) => shortage.need is :entry and shortage.at == at
+    :held_in_lock(at) => shortage.need is :entry and shortage.at == at + 1
+    :outside_lock(at) if blocked.get(at) == true =>
+      shortage.need is :entry and shortage.at == at + 1
+    :outside_lock(at) => shortage.need is :fill and shortage.at == at
+    :expected | :cruising(_, _) | :in_lock(_, _) | :finished(_) => false
   }
 }
 
@@ -53,6 +60,7 @@ pub type Voyage {
 }
   claim every delay in @delays { delay.from < delay.until }
   claim @moving >= 0 and @queueing >= 0
+  claim if @place is :held_in_lock(_) { @boat.heading is :down }
 
 pub spec fn is_blamed(delays: [Delay], shortage: Shortage, minute: Int) -> Bool {
   any delay in delays {
@@ -89,6 +97,7 @@ pub spec fn progress(place: Place, heading: Heading, stages: Int) -> Int {
     :cruising(at, _) => if is_down { 4 * at + 2 } else { 4 * (stages - at) }
     :outside_lock(at) => if is_down { 4 * at + 3 } else { 4 * (stages - at) - 3 }
     :in_lock(at, _) => if is_down { 4 * at + 4 } else { 4 * (stages - at) - 2 }
+    :held_in_lock(at) => 4 * at + 5  // As far on as outside the pound below.
     :finished(_) => 4 * stages + 1
   }
 }
@@ -96,7 +105,7 @@ pub spec fn progress(place: Place, heading: Heading, stages: Int) -> Int {
 pub spec fn due(place: Place) -> Int {
   match place {
     :cruising(_, minute) | :in_lock(_, minute) | :finished(minute) => minute
-    :expected | :outside_pound(_) | :outside_lock(_) => 0
+    :expected | :outside_pound(_) | :outside_lock(_) | :held_in_lock(_) => 0
   }
 }
 
@@ -134,6 +143,17 @@ pub spec fn Voyage.is_on_time(self, now: Int, basins: [Basin]) -> Bool {
   basins.get(at) is some(basin) and until <= now + basin.stage.pound.cruise_minutes
 }
 
+// No boat is left between a lock and a pound. Only the top pound has room to wait outside it, and
+// only a boat going down is ever held, since a fill leaves the pound above deep enough to enter.
+pub spec fn Voyage.has_somewhere_to_be(self, basins: [Basin]) -> Bool {
+  is_down = @boat.heading is :down
+  match @place {
+    :outside_pound(at) => is_down and at == 0
+    :in_lock(at, _) => is_down or not is_short(Shortage { at, need: :entry }, basins)
+    :expected | :cruising(_, _) | :outside_lock(_) | :held_in_lock(_) | :finished(_) => true
+  }
+}
+
 pub fn Voyage.enter_lock(edit self, at: Size, until: Int) {
   require @place == :outside_lock(at)
 
@@ -145,6 +165,8 @@ pub spec fn Voyage.is_up_to_date(self, now: Int, basins: [Basin]) -> Bool {
   match @place {
     :expected => now < @boat.arrives.minute
     :outside_pound(at) => is_short(Shortage { at, need: :entry }, basins)
+    :held_in_lock(at) =>
+      at + 1 < basins.size and basins[at + 1].in_pound < minimum(basins[at + 1].stage.pound)
     :cruising(_, until) | :in_lock(_, until) => now < until
     :outside_lock(_) | :finished(_) => true
   }
@@ -191,11 +213,13 @@ pub fn Voyage.place_by(self, now: Int, basins: [Basin]) -> Place {
     place = if not is_going_down {
       :outside_pound(at)
     } else if at < bottom {
-      :outside_pound(at + 1)
+      :held_in_lock(at)
     } else {
       :finished(now)
     }
   }
+
+  if place is :held_in_lock(at) and basins[at + 1].is_navigable() { place = :outside_pound(at + 1) }
 
   if place is :outside_pound(at) and basins[at].is_navigable() {
     place = :cruising(at, now + basins[at].stage.pound.cruise_minutes)
@@ -214,13 +238,22 @@ pub fn Voyage.place_by(self, now: Int, basins: [Basin]) -> Place {
   place
 }
 
+fn entry_shortage(at: Size, basins: [Basin]) -> Shortage? {
+  if basins[at].is_navigable() { none } else { Shortage { at, need: :entry } }
+}
+
 // The lack of water that holds the boat up, if any. Nobody passes an empty lock until it has been
-// filled, so its pound holds up all who wait there, on either side.
-pub fn Voyage.shortage(self, basins: [Basin]) -> Shortage? {
-  claim every shortage: Shortage { (result == shortage) == holds_up(shortage, @place, basins) }
+// filled, so its pound holds up all who wait there, on either side. While a lock is blocked, the
+// pound below it does so instead.
+pub fn Voyage.shortage(self, basins: [Basin], blocked: [Bool]) -> Shortage? {
+  claim every shortage: Shortage {
+    (result == shortage) == holds_up(shortage, @place, basins, blocked)
+  }
 
   match @place {
-    :outside_pound(at) if not basins[at].is_navigable() => Shortage { at, need: :entry }
+    :outside_pound(at) => entry_shortage(at, basins)
+    :held_in_lock(at) => entry_shortage(at + 1, basins)
+    :outside_lock(at) if blocked[at] => entry_shortage(at + 1, basins)
     :outside_lock(at) if not basins[at].is_lock_full and basins[at].shortfall() > 0 => {
       Shortage { at, need: :fill }
     }
@@ -229,25 +262,25 @@ pub fn Voyage.shortage(self, basins: [Basin]) -> Shortage? {
 }
 
 // Accounts for the minute that begins now.
-pub fn Voyage.spend_minute(edit self, now: Int, basins: [Basin]) {
+pub fn Voyage.spend_minute(edit self, now: Int, basins: [Basin], blocked: [Bool]) {
   proved require 0 <= now < minutes_per_day
   claim if (old self).blames_within(basins.size) { @blames_within(basins.size) }
   claim every shortage: Shortage {
     every minute: Int {
       is_blamed(@delays, shortage, minute)
         == (is_blamed(old @delays, shortage, minute)
-          or (minute == now and holds_up(shortage, @place, basins)))
+          or (minute == now and holds_up(shortage, @place, basins, blocked)))
     }
   }
 
   claim if (old self).adds_up(now) and (old self).is_up_to_date(now, basins) { @adds_up(now + 1) }
   claim @moving == old @moving + Int(@place is :cruising(_, _) | :in_lock(_, _))
 
-  if @shortage(basins) is some(shortage) { return @add_delay(shortage, now) }
+  if @shortage(basins, blocked) is some(shortage) { return @add_delay(shortage, now) }
 
   match @place {
     :cruising(_, _) | :in_lock(_, _) => @moving += 1
-    :outside_pound(_) | :outside_lock(_) => @queueing += 1
+    :outside_pound(_) | :outside_lock(_) | :held_in_lock(_) => @queueing += 1
     :expected | :finished(_) => {}
   }
 }
