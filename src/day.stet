@@ -45,6 +45,7 @@ pub type Day {
   claim @no_lock_is_skipped()
   claim @nobody_is_aground()
   claim every voyage in @voyages { voyage.has_somewhere_to_be(@water.basins) }
+  claim @nobody_was_left_between()
 
 fn Day.now(self) -> Int { @opens + @water.minutes }
 

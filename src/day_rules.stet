@@ -227,6 +227,31 @@ spec fn Day.nobody_is_aground(self) -> Bool {
   }
 }
 
+// No boat ever spent a minute between a lock and a pound.
+spec fn Day.nobody_was_left_between(self) -> Bool {
+  every snapshot in @past {
+    every voyage in snapshot.voyages { voyage.has_somewhere_to_be(snapshot.basins) }
+  }
+}
+
+// Take any minute in which a boat sat in a chamber and wasn't being raised or lowered. That minute
+// is reported against the pound below and no other, for that boat and for each one at the lock.
+pub proof fn blames_the_shallow_pound(day: Day, minute: Size, at: Size, inside: Size, index: Size) {
+  require minute < day.past.size, at < day.water.basins.size
+  require inside < day.voyages.size, index < day.voyages.size
+
+  spec voyages = day.past[minute].voyages
+
+  require voyages[inside].is_in_chamber(at, day.water.basins.size)
+  require voyages[inside].place is not :in_lock(_, _)
+  require index == inside or voyages[index].place == :outside_lock(at)
+
+  claim every shortage: Shortage {
+    is_blamed(day.voyages[index].delays, shortage, day.opens + minute)
+      == (shortage.at == at + 1 and shortage.need is :entry)
+  }
+}
+
 // The rest are what each part of a minute leaves for the next.
 
 // All that's due to end by now has ended.
