@@ -99,8 +99,9 @@ Proved, for the simulation of any plan, in litres that the claims work out from 
 
 The proofs stop at the figures. What the report and the timeline print from them is only tested,
 including their names, counts and sums, and the words and amount of a reason for stranding. Every line
-is compared with a separate plain model on random days, and the layout with examples. Reading the plan,
-refusing a wrong one and the exit codes are tested by examples, and the order of boats that arrive
-together by the model.
+is compared with a separate plain model on random days, and the layout with examples and the plans in
+cases/. Reading the plan, refusing a wrong one and the exit codes are tested by examples, and the order
+of boats that arrive together by the model.
 
-test/run.sh runs the built program on a large day and on the largest amounts.
+test/run.sh runs the built program on a large day, with and without a blocked lock, and on the largest
+amounts.

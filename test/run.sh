@@ -1,6 +1,6 @@
 #!/bin/sh
-# Runs the built program, $PROGRAM, on a large day, on the largest amounts, with a full disk and
-# with a closed pipe.
+# Runs the built program, $PROGRAM, on a large day, on the same in a drought, on the largest amounts,
+# with a full disk and with a closed pipe.
 set -eu
 
 expect_line() {
@@ -34,6 +34,13 @@ plan 100 10000 \
 "$PROGRAM" busy.json --timeline > out
 expect_line '^Boats: [0-9]+ finished, [0-9]+ stranded$'
 [ "$(grep -cE '^B[0-9]+ +(up|down) ' out)" = 10000 ]
+expect_balance
+
+# The second pound is nearly dry, so the first boat down blocks the top lock for all the others.
+sed '2s/"start_depth_m": 1.3/"start_depth_m": 0.1/; 2s/"inflow_l_per_s": 40/"inflow_l_per_s": 0/' \
+  busy.json | "$PROGRAM" - > out
+expect_line '^Drawn from the top pound: 100\.000 m³$'
+[ "$(grep -cE '^B[0-9]+ +P1 is too shallow to enter, by 890\.000 m³$' out)" = 5000 ]
 expect_balance
 
 # Every amount at its limit, read from a pipe.
