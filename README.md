@@ -77,7 +77,7 @@ Proved, for the simulation of any plan, in litres that the claims work out from 
   one, and no lock moved any other water.
 - A lock never fills or empties with a boat inside, other than the one that it's carrying. A boat counts
   as inside until it has entered the water beyond. A lock is blocked just while a lowered boat is held
-  in it, which is just while the pound below is too shallow.
+  in it, and that boat leaves in the first minute that the pound below is deep enough.
 - A boat's waits for water cover just the minutes in which it stood outside a top pound that was too
   shallow, in or at a blocked lock, or at an empty lock that its pound couldn't fill. Each names that
   pound, which for a blocked lock is always the one below.
