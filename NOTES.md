@@ -5,7 +5,8 @@ None.
 
 ## Rules that must always hold
 1. No fill leaves a pound below its minimum depth.
-2. The water adds up: all that was there or flowed in is stored, spilled or passed downstream.
+2. The water adds up, for each pound and for the flight: all that was there or flowed in is stored,
+   spilled or passed downstream.
 3. A fill waits for water only while there's too little, and the report names the pound. At a blocked
    lock that's the pound below, even while the one above is also too low.
 4. A lock does one thing at a time, and one that's set the wrong way is turned, with no boat inside,
@@ -18,9 +19,14 @@ None.
    reported against that pound.
 10. A lock that a boat is waiting at stands idle only while it's short of water, or blocked by a boat
     that can't leave it.
+11. Running water never takes a pound below its minimum depth, and never lifts one past its overflow
+    level.
+12. Water is run through a lock only while it's neither filling nor emptying, and a boat is waiting for
+    water in some pound below it.
 
 ## Other rules
-- Spilled water leaves the flight, and doesn't feed the next pound.
+- What overflows a pound with a bywash goes at once into the next pound, which may overflow in turn, or
+  downstream from the bottom one. Only what overflows a pound with none is spilled, and leaves the flight.
 - A pound may start below its minimum depth, as after a drought. Nothing is drawn from it, and no boat
   enters it, until it has recovered.
 - A boat that isn't through by closing is stranded, whatever the reason.
@@ -41,5 +47,21 @@ None.
   characters or how an accent was typed. Capitals count as a difference. A name with nothing visible is
   refused as blank. A Latin letter and a Cyrillic one that looks like it count as different.
 - An unknown field in the plan is refused, so that a misspelling can't pass for a default.
-- Water is never run down through a lock just to top up a pound. So a shallow pound with no inflow may
-  block the flight all day.
+- Water is run in each minute from opening until closing, after the locks have started their jobs and
+  that minute's waits are counted, and before the inflows. A lock can run if its flow is above 0 and it
+  isn't filling or emptying, even if it's blocked. The bottom lock never runs. Running doesn't change
+  whether a lock is full, or keep it from starting a job.
+  1. A pound keeps its minimum depth, and one lockful more while a boat is waiting because it's too low
+     to fill its lock.
+  2. A pound is asked for what the pound below wants, if the lock between them can run.
+  3. A pound wants water only while a boat's wait names it, or it's asked for some. It wants enough to
+     bring it up to what it keeps plus what it's asked for, but never past its overflow level.
+  4. From the top down, each lock runs the least of a minute's flow, what its pound was asked for, and
+     what that pound now has beyond what it keeps. The water may be passed on in the same minute.
+- Steps 1 and 3 ignore a wait for a fill that the pound couldn't give even at its overflow level.
+  Otherwise water is run even if it won't be enough, and boats go on waiting meanwhile.
+- "Drawn from the top pound" includes what was run from it, but not its bywash. "Water used" and the
+  Locks table count only fills. A pound's lowest depth counts runs.
+- "Water sent down" has a row for each pound that has a bywash or whose lock's flow is above 0, even if
+  it sent nothing. "Runs" has one for each unbroken spell of minutes in which a lock ran some water, by
+  start and then from the top down. A table with no rows is left out.
