@@ -39,6 +39,7 @@ last lock is open water. Boats travel the whole flight, `up` or `down`.
 | pound: `start_depth_m`, `min_depth_m`, `overflow_depth_m` | 0 to 100, to 3 places, with overflow the highest or equal | |
 | pound: `inflow_l_per_s` | 0 to 10,000,000, to 1 place, steady all day | 0 |
 | pound: `cruise_minutes` | time to cross it, 0 to 1440 | 0 |
+| pound: `bywash` | `true` if its overflow feeds the next pound down | `false` |
 | lock: `volume_m3` | one lockful, 0.001 to 1,000,000, to 3 places | |
 | lock: `starts` | `empty` or `full` | `empty` |
 | lock: `fill_minutes`, `empty_minutes` | 1 to 1440 | 5 |
@@ -51,7 +52,7 @@ last lock is open water. Boats travel the whole flight, `up` or `down`.
   none, and a boat waits on the other side, the lock is turned with no boat inside.
 - A fill takes the whole lockful from the pound above as it starts, and waits until that leaves the
   pound at its minimum depth or more. An emptying releases the lockful below as it ends.
-- Water above a pound's overflow level is spilled, and leaves the flight.
+- Water above a pound's overflow level goes down its bywash. If it has none, that water is spilled.
 - No boat enters a pound that's below its minimum depth. A boat that has been lowered stays in the
   chamber until the pound below is at its minimum or more, counting the lockful just released.
 - Until then the lock is blocked and starts nothing, and every boat in it or at it is waiting for water

@@ -4,7 +4,7 @@ import server/scenarios { CommandResult, run_command }
 const example: Str = embed "../examples/dry-summit.json"
 const example_report: Str = embed "../examples/dry-summit.txt"
 
-// The owner's cases. Each is a plan, NAME.json, and its report with the timeline, NAME.txt.
+// The owner's cases. Each is a plan, NAME.json, and its report, NAME.txt.
 const cases = embed "../cases/"
 
 fn with_tool(scene: fn()) {
@@ -17,9 +17,9 @@ fn case_file(name: Str) -> Text {
   bytes.utf8() else panic("{name} isn't text")
 }
 
-fn expect_case(name: Str) {
+fn expect_case(name: Str, command: Str = "--timeline -") {
   with_tool(() => {
-    expect run_command("--timeline -", input: case_file("{name}.json"))
+    expect run_command(command, input: case_file("{name}.json"))
       == CommandResult { stdout: case_file("{name}.txt") }
   })
 }
@@ -96,3 +96,5 @@ test "a blocked lock's waits name the pound below, even if the one above is low"
 test "other locks work as usual while one is blocked" with scenarios {
   expect_case("blocked-with-others-working")
 }
+
+test "bywashes feed a pound two locks down" with scenarios { expect_case("bywashes", "-") }

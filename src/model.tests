@@ -26,6 +26,7 @@ pub data ModelStage {
   lowest: Int,
   is_full: Bool,
   spilled: Int = 0,
+  bywashed: Int = 0,
   used: Int = 0,
   free_at: Int = 0,
   is_emptying: Bool = false,
@@ -74,7 +75,12 @@ fn Model.pour(edit self, at: Int, amount: Int) {
   stage.water += amount
   excess = max(stage.water - litres(pound, pound.overflow_depth_m), 0)
   stage.water -= excess
-  stage.spilled += excess
+  if pound.bywash {
+    stage.bywashed += excess
+    @pour(at + 1, excess)
+  } else {
+    stage.spilled += excess
+  }
 }
 
 pub fn Model.spare(self, at: Int) -> Int {
@@ -246,6 +252,15 @@ pub fn drought_plan(seed: u64) -> Plan {
   day_plan
 }
 
+// One of the days above, on a flight where water can also be sent down.
+pub fn sending_plan(seed: u64) -> Plan {
+  var rng = random.new(seed ^ 1)
+  var day_plan = [random_plan(seed), uneven_plan(seed), drought_plan(seed)][rng.below(3)]
+  for edit stage in day_plan.flight { stage.pound.bywash = rng.below(2) == 0 }
+
+  day_plan
+}
+
 pub fn modelled(plan: Plan) -> Model {
   var model = Model.new(plan)
   model.run()
@@ -255,8 +270,9 @@ pub fn modelled(plan: Plan) -> Model {
 fn expect_as_modelled(day_plan: Plan) {
   (day, model) = (simulate_day(day_plan), modelled(day_plan))
   expect day.water.downstream == model.downstream
-  expect day.water.basins.map(b => (b.in_pound, b.lowest, b.spilled, b.drawn, b.is_lock_full))
+  expect day.water.basins.map(b => (b.in_pound, b.lowest, Int(b.spilled), b.drawn, b.is_lock_full))
     == model.stages.map(s => (s.water, s.lowest, s.spilled, s.used, s.is_full))
+  expect day.water.basins.map(b => Int(b.bywashed)) == model.stages.map(s => s.bywashed)
 
   expect day.voyages.size == model.boats.size
   for index, voyage in day.voyages {
@@ -279,6 +295,8 @@ test "the boats and the water end up as in the model" (seed: u64) {
   expect_as_modelled(uneven_plan(seed))
   expect_as_modelled(drought_plan(seed))
 }
+
+test "so do they when water is sent down" (seed: u64) { expect_as_modelled(sending_plan(seed)) }
 
 test "so do they with figures from the ends of their ranges" (day_plan: Plan) {
   expect_as_modelled(day_plan)

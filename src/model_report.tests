@@ -2,7 +2,9 @@
 // same day. Spacing is left to the example in main.tests.
 
 import ./day { simulate_day }
-import ./model { Leg, Model, ModelBoat, drought_plan, litres, modelled, random_plan, uneven_plan }
+import ./model {
+  Leg, Model, ModelBoat, drought_plan, litres, modelled, random_plan, sending_plan, uneven_plan,
+}
 import ./report { report, timeline }
 
 fn time(minute: Int) -> Text {
@@ -122,6 +124,18 @@ fn locks(model: Model) -> List<Text> {
   table_of("Locks", "Lock Boats Fills Fills, no boat Empties, no boat Used m³", rows)
 }
 
+fn sent_down(model: Model) -> List<Text> {
+  var rows = List<Text>()
+  for at, stage in model.stages {
+    pound = model.plan.flight[at].pound
+    if pound.bywash {
+      rows.push("{pound.name} 0 0.000 {thousandths(stage.bywashed)}")
+    }
+  }
+
+  table_of("Water sent down", "Pound Minutes run Run m³ Bywash m³", rows)
+}
+
 fn pounds_and_balance(model: Model) -> List<Text> {
   seconds = 60 * (model.plan.closes.minute - model.plan.opens.minute)
   var rows = List<Text>(), at_start = 0, inflows = 0, at_end = 0
@@ -146,6 +160,7 @@ fn pounds_and_balance(model: Model) -> List<Text> {
 
   total = thousandths(at_start + inflows)
   table_of("Pounds (depths in metres)", "Pound Minimum Start Lowest End Inflow m³ Spilled m³", rows)
+    + sent_down(model)
     + table_of("Water balance", "In m³ Out m³", [
       "Stored at opening {thousandths(at_start)}",
       "Inflow {thousandths(inflows)}",
@@ -172,7 +187,8 @@ fn expect_lines(text: Str, expected: [Text]) {
 }
 
 test "the report and the timeline say just what the model does" (seed: u64) {
-  model = modelled(each(random_plan(seed), uneven_plan(seed), drought_plan(seed)))
+  model =
+    modelled(each(random_plan(seed), uneven_plan(seed), drought_plan(seed), sending_plan(seed)))
   day = simulate_day(model.plan)
   about_boats = summary(model) + passages(model) + water_waits(model) + stranded(model)
   expect_lines(report(day), about_boats + locks(model) + pounds_and_balance(model))

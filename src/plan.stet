@@ -29,6 +29,7 @@ pub data Pound {
   overflow_depth_m: Depth,
   inflow_l_per_s: Flow = 0,
   cruise_minutes: Minutes = 0,
+  bywash: Bool = false,  // Whether what overflows goes on to the next pound down.
 }
   where min_depth_m <= overflow_depth_m, "min_depth_m can't be above overflow_depth_m",
     start_depth_m <= overflow_depth_m, "start_depth_m can't be above overflow_depth_m"

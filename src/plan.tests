@@ -33,7 +33,7 @@ test "what's left out has a default" {
   plan = parse(source())
   Stage { pound, lock } = plan.flight[0]
   expect (plan.opens.minute, plan.closes.minute, pound.cruise_minutes) == (0, 1440, 0)
-  expect lock.starts == :empty
+  expect lock.starts == :empty and not pound.bywash
   expect (lock.fill_minutes, lock.empty_minutes, lock.handling_minutes) == (5, 5, 4)
 }
 
@@ -53,6 +53,13 @@ test "a mistake is refused, with where it is" {
   expect refusal("09:15", "9am") == "boats[0].arrives: must be a time from 00:00 to 24:00"
   expect refusal(`"up"`, `"left"`) == "boats[0].heading: must be up or down"
   expect refusal(`"boats"`, `"closes": "00:00", "boats"`) == ": opens has to be before closes"
+}
+
+test "a bywash is true or false" {
+  expect refusal("2.5", `2.5, "bywash": ` + each("true", "false")) == "accepted"
+  expect refusal("2.5", `2.5, "bywash": ` + each("1", `"true"`))
+    == "flight[0].pound.bywash: must be true or false"
+  expect refusal("2.5", `2.5, "bywash": null`) == "flight[0].pound.bywash: is null"
 }
 
 test "names can't repeat" {

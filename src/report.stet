@@ -202,6 +202,17 @@ fn pounds(day: Day) -> Text {
   section("Pounds (depths in metres)", headings, 1, rows)
 }
 
+fn sent_down(day: Day) -> Text {
+  var rows = List<List<Text>>()
+  for basin in day.water.basins {
+    if not basin.stage.pound.bywash { continue }
+
+    rows.push([basin.stage.pound.name, "0", cubic_metres(0), cubic_metres(basin.bywashed)])
+  }
+
+  section("Water sent down", ["Pound", "Minutes run", "Run m³", "Bywash m³"], 1, rows)
+}
+
 fn totals(came_in: i128, went_out: i128) -> List<Text> {
   proved require came_in == went_out
 
@@ -213,7 +224,7 @@ fn balance(day: Day) -> Text {
   at_start = basins.sum(basin => i128(starting_litres(basin.stage)))
   inflow = basins.sum(basin => i128(basin.stage.pound.litres_per_minute() * day.water.minutes))
   at_end = basins.sum(basin => i128(basin.stored()))
-  spilled = basins.sum(basin => i128(basin.spilled))
+  spilled = basins.sum(basin => basin.spilled)
   section("Water balance", ["", "In m³", "Out m³"], 1, [
     ["Stored at opening", cubic_metres(at_start)],
     ["Inflow", cubic_metres(inflow)],
@@ -231,6 +242,7 @@ pub fn report(day: Day) -> Text {
     + stranded(day)
     + locks(day)
     + pounds(day)
+    + sent_down(day)
     + balance(day)
 }
 

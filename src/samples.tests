@@ -12,6 +12,7 @@ pub fn stage(
   volume: Volume = 100,
   starts: Level = :empty,
   cruise: Int = 0,
+  bywash: Bool = false,
 ) -> Stage {
   Stage {
     pound: Pound {
@@ -22,6 +23,7 @@ pub fn stage(
       overflow_depth_m: 1.5,
       inflow_l_per_s: inflow,
       cruise_minutes: cruise,
+      bywash,
     },
     lock: Lock {
       name: "{name} Lock",

@@ -30,12 +30,16 @@ pub type Basin {
   pub readonly stage: Stage,
   pub readonly in_pound: Int,
   pub readonly is_lock_full: Bool,
-  pub readonly lowest: Int,  // The least that the pound has held.
-  pub readonly spilled: Int = 0,
+  pub readonly lowest: Int,     // The least that the pound has held.
   pub readonly drawn: Int = 0,  // All that the lock has taken from the pound.
+
+  // What has overflowed. Bywashes can bring it from any number of pounds, so it may not fit an Int.
+  pub readonly spilled: i128 = 0,
+  pub readonly bywashed: i128 = 0,
 }
   claim @lowest <= @in_pound <= brim(@stage.pound)
-  claim @spilled >= 0 and 0 <= @drawn <= most_drawn
+  claim @spilled >= 0 and @bywashed >= 0 and 0 <= @drawn <= most_drawn
+  claim if @stage.pound.bywash { @spilled == 0 } else { @bywashed == 0 }
 
   // A pound never falls below its minimum, or below its start if that is lower.
   claim @lowest >= min(minimum(@stage.pound), litres_at(@stage.pound, @stage.pound.start_depth_m))
@@ -59,6 +63,8 @@ pub spec fn Basin.in_lock(self) -> Int {
 // All that the lock has let out below, which is whatever it had or drew and no longer holds.
 pub spec fn Basin.released(self) -> Int { first_lockful(@stage.lock) + @drawn - @in_lock() }
 
+pub spec fn Basin.overflowed(self) -> Int { @spilled + @bywashed }
+
 pub fn Basin.stored(self) -> Int {
   claim result == @in_pound + @in_lock()
 
@@ -80,32 +86,40 @@ pub fn Basin.can_ever_fill(self) -> Bool {
   @stage.pound.overflow_litres() - @stage.lock.litres() >= @stage.pound.min_litres()
 }
 
-fn Basin.receive(edit self, litres: Int) {
+// Returns what goes on down the bywash.
+fn Basin.receive(edit self, litres: i128) -> i128 {
   require litres >= 0
 
-  kept = min(litres, @stage.pound.overflow_litres() - @in_pound)
+  kept = Int(min(litres, @stage.pound.overflow_litres() - @in_pound))
+  excess = litres - kept
   @in_pound += kept
-  @spilled += litres - kept
+  if not @stage.pound.bywash {
+    @spilled += excess
+    return 0
+  }
+
+  @bywashed += excess
+  excess
 }
 
 pub type Water {
   pub readonly basins: List<Basin>,   // From the top of the flight to the bottom.
-  pub readonly downstream: Int = 0,   // What the bottom lock has released.
+  pub readonly downstream: i128 = 0,  // What has left by the bottom lock and bywash.
   pub readonly minutes: Minutes = 0,  // How long the inflows have run.
 }
   // All that was there or has flowed in is stored, spilled or passed downstream.
   claim @basins.sum(basin => basin.in_pound + basin.in_lock() + basin.spilled) + @downstream
     == @basins.sum(basin => supplied(basin.stage, @minutes))
 
-  // So it is for each pound alone, whose only other water is what the lock just above it let out.
+  // So it is for each pound alone, whose only other water is what the pound just above sent down.
   claim every at, basin in @basins {
     pound = basin.stage.pound
-    basin.in_pound + basin.spilled + basin.drawn
+    basin.in_pound + basin.spilled + basin.bywashed + basin.drawn
       == litres_at(pound, pound.start_depth_m) + inflow(pound, @minutes) + from_above(@basins, at)
   }
   claim @downstream == from_above(@basins, @basins.size)
 
-  // The flight stays the same, a pound spills only when it's brim full, and `lowest` misses
+  // The flight stays the same, a pound overflows only when it's brim full, and `lowest` misses
   // nothing.
   claim every method {
     @basins.size == (old @basins).size and every at, basin in @basins {
@@ -113,7 +127,8 @@ pub type Water {
       basin.stage == before.stage
         and basin.lowest == min(before.lowest, basin.in_pound)
         and basin.spilled >= before.spilled
-        and (basin.spilled == before.spilled or basin.in_pound == brim(basin.stage.pound))
+        and basin.bywashed >= before.bywashed
+        and (basin.overflowed() == before.overflowed() or basin.in_pound == brim(basin.stage.pound))
     }
   }
 
@@ -124,20 +139,29 @@ pub spec fn supplied(stage: Stage, minutes: Int) -> Int {
 }
 
 spec fn from_above(basins: [Basin], at: Int) -> Int {
-  if 1 <= at <= basins.size { basins[at - 1].released() } else { 0 }
+  if 1 <= at <= basins.size { basins[at - 1].released() + basins[at - 1].bywashed } else { 0 }
 }
 
-// The pound keeps all of this water that fits below its overflow level, and spills the rest.
+// What came down the bywash above this pound, between one time and another.
+pub spec fn washed_into(before: [Basin], after: [Basin], at: Int) -> Int {
+  if before.get(at - 1) is some(was) and after.get(at - 1) is some(above) {
+    above.bywashed - was.bywashed
+  } else {
+    0
+  }
+}
+
+// The pound keeps all of this water that fits below its overflow level, and the rest overflows.
 pub spec fn has_received(before: Basin, after: Basin, litres: Int) -> Bool {
   after.in_pound == min(before.in_pound + litres, brim(before.stage.pound))
-    and after.spilled
-      == before.spilled + max(before.in_pound + litres - brim(before.stage.pound), 0)
+    and after.overflowed()
+      == before.overflowed() + max(before.in_pound + litres - brim(before.stage.pound), 0)
     and after.is_lock_full == before.is_lock_full
     and after.drawn == before.drawn
 }
 
 pub fn Water.new(flight: [Stage]) -> Water {
-  claim every basin in result.basins { basin.lowest == basin.in_pound and basin.spilled == 0 }
+  claim every basin in result.basins { basin.lowest == basin.in_pound and basin.overflowed() == 0 }
 
   Water { basins: flight.map(stage => Basin.new(stage)) }
 }
@@ -146,10 +170,16 @@ pub fn Water.flow_for_a_minute(edit self) {
   proved require @minutes < minutes_per_day
   claim @minutes == old @minutes + 1
   claim every at, basin in @basins {
-    has_received((old @basins)[at], basin, inflow(basin.stage.pound, 1))
+    litres = inflow(basin.stage.pound, 1) + washed_into(old @basins, @basins, at)
+    has_received((old @basins)[at], basin, litres)
   }
 
-  for edit basin in @basins { basin.receive(basin.stage.pound.litres_per_minute()) }
+  var passed: i128 = 0
+  for edit basin in @basins {
+    passed = basin.receive(passed + basin.stage.pound.litres_per_minute())
+  }
+
+  @downstream += passed
   @minutes += 1
 }
 
@@ -191,19 +221,26 @@ fn Basin.draw(edit self) {
 pub fn Water.empty(edit self, at: Size) {
   require at < @basins.size and @basins[at].is_lock_full
 
-  // The lockful goes to the next pound down, and to no other.
+  // The lockful goes to the next pound down, and gets no farther except by a bywash.
   claim every other, basin in @basins {
     before = (old @basins)[other]
     if other == at {
       not basin.is_lock_full and basin.in_pound == before.in_pound and basin.drawn == before.drawn
     } else if other == at + 1 {
       has_received(before, basin, lockful(@basins[at].stage.lock))
+    } else if washed_into(old @basins, @basins, other) > 0 {
+      has_received(before, basin, washed_into(old @basins, @basins, other))
     } else {
       basin == before
     }
   }
 
-  litres = @basins[at].stage.lock.litres()
   @basins[at].is_lock_full = false
-  if at + 1 < @basins.size { @basins[at + 1].receive(litres) } else { @downstream += litres }
+  var passed = i128(@basins[at].stage.lock.litres()), below = at + 1
+  while passed > 0 and below < @basins.size {
+    passed = @basins[below].receive(passed)
+    below += 1
+  }
+
+  @downstream += passed
 }

@@ -37,3 +37,22 @@ test "what a pound can't hold is spilled" {
   water.empty(0)
   expect (water.basins[1].in_pound, water.basins[1].spilled) == (1_500_000, 50_000)
 }
+
+test "a bywash feeds the next pound at once, which may overflow in turn" {
+  top = stage("Top", depth: 1.5, inflow: 10, starts: :full, bywash: true)
+  var water = Water.new([top, stage("Mid", 1.47, bywash: true), stage("Low", 1.45), stage("End")])
+  water.empty(0)
+  water.flow_for_a_minute()
+  expect water.basins.map(basin => basin.in_pound) == [1_500_000, 1_500_000, 1_500_000, 1_400_000]
+  expect water.basins.map(basin => basin.bywashed) == [600, 70_600, 0, 0]
+  expect water.basins.map(basin => basin.spilled) == [0, 0, 20_600, 0]
+  expect water.downstream == 0
+}
+
+test "the bottom pound's bywash goes downstream" {
+  low = stage("Low", depth: 1.47, inflow: 10, bywash: true)
+  var water = Water.new([stage("Top", starts: :full), low])
+  water.empty(0)
+  water.flow_for_a_minute()
+  expect (water.basins[1].spilled, water.downstream) == (0, 70_600)
+}
