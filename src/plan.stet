@@ -43,6 +43,7 @@ pub data Lock {
   fill_minutes: WorkMinutes = 5,
   empty_minutes: WorkMinutes = 5,
   handling_minutes: Minutes = 4,  // Added when there's a boat to bring in and out.
+  run_l_per_s: Flow = 0,          // The most that can be run down through it.
 }
 
 // A pound, and the lock at its lower end, which fills from it.
@@ -71,6 +72,7 @@ pub fn Pound.overflow_litres(self) -> Int { @area_m2 * @overflow_depth_m.units }
 pub fn Pound.litres_per_minute(self) -> Int { @inflow_l_per_s.units * 6 }
 
 pub fn Lock.litres(self) -> Int { @volume_m3.units }
+pub fn Lock.litres_per_minute(self) -> Int { @run_l_per_s.units * 6 }
 
 pub data RepeatedName { kind: Text, name: Text }
 

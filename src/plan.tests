@@ -33,7 +33,7 @@ test "what's left out has a default" {
   plan = parse(source())
   Stage { pound, lock } = plan.flight[0]
   expect (plan.opens.minute, plan.closes.minute, pound.cruise_minutes) == (0, 1440, 0)
-  expect lock.starts == :empty and not pound.bywash
+  expect lock.starts == :empty and not pound.bywash and lock.run_l_per_s == 0
   expect (lock.fill_minutes, lock.empty_minutes, lock.handling_minutes) == (5, 5, 4)
 }
 
@@ -60,6 +60,12 @@ test "a bywash is true or false" {
   expect refusal("2.5", `2.5, "bywash": ` + each("1", `"true"`))
     == "flight[0].pound.bywash: must be true or false"
   expect refusal("2.5", `2.5, "bywash": null`) == "flight[0].pound.bywash: is null"
+}
+
+test "a lock's flow takes the same values as an inflow" {
+  value = each("0", "12.5", "10000000", "-5", "0.05", "10000000.1", `"5"`, "true", "null")
+  expect refusal("120.5", `120.5, "run_l_per_s": ` + value)
+    == refusal("2.5", value).replace("pound.inflow_l_per_s", "lock.run_l_per_s")
 }
 
 test "names can't repeat" {

@@ -13,6 +13,7 @@ pub fn stage(
   starts: Level = :empty,
   cruise: Int = 0,
   bywash: Bool = false,
+  run: Flow = 0,
 ) -> Stage {
   Stage {
     pound: Pound {
@@ -31,6 +32,7 @@ pub fn stage(
       starts,
       fill_minutes: 6,
       empty_minutes: 6,
+      run_l_per_s: run,
     },
   }
 }
