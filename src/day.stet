@@ -1,10 +1,11 @@
 // Runs the day a minute at a time. In each minute, work that's due ends, boats move on, idle locks
-// start their next job, and then the inflows run.
+// start their next job, waits are counted, water is run down, and then the inflows run.
 
 part day_rules
 
 import ./clock { Minute, minutes_per_day }
 import ./plan { Boat, Heading, Lock, Plan }
+import ./running { Activity, litres_to_run }
 import ./voyage { Place, Shortage, Voyage, holds_up, is_blamed, is_short, is_within }
 import ./water { Basin, Water, lockful }
 
@@ -179,6 +180,19 @@ fn Day.catch_up(edit self) {
   @move_boats()
 }
 
+fn Day.find_activities(self) -> List<Activity> {
+  var activities = @under_way.map(work => Activity { is_lock_working: work is not none })
+  for voyage in @voyages {
+    shortage = voyage.shortage(@water.basins, @blocked) else continue
+    match shortage.need {
+      :entry => activities[shortage.at].is_entry_awaited = true
+      :fill => activities[shortage.at].is_fill_awaited = true
+    }
+  }
+
+  activities
+}
+
 fn Day.spend_minute(edit self) {
   proved require @is_caught_up() and every at in 0..@under_way.size { @is_served(at) }
   proved require @time() < minutes_per_day
@@ -192,6 +206,7 @@ fn Day.spend_minute(edit self) {
   }
 
   for edit voyage in @voyages { voyage.spend_minute(now, @water.basins, @blocked) }
+  @water.run_down(litres_to_run(@water.basins, @find_activities()))
   @water.flow_for_a_minute()
 }
 

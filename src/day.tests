@@ -84,3 +84,17 @@ test "an early boat queues until opening, and a late one never starts" {
   expect day.voyages.map(voyage => voyage.queueing) == [30, 0]
   expect day.voyages.map(voyage => voyage.place) == [:finished(70), :expected]
 }
+
+test "water is run for a waiting boat until it has enough" {
+  // It's 50 m³ short, and gets 18 m³ a minute.
+  flight = [stage("Top", run: 300), stage("Low", depth: 1.05)]
+  day = simulate_day(plan_of(flight, [boat("Ann", 0, :up)]))
+  expect day.voyages[0].delays == [delay(1, :fill, 0, 3)]
+  expect day.water.basins.map(basin => basin.run) == [50_000, 0]
+}
+
+test "water is run before the inflows, so it takes no account of them" {
+  flight = [stage("Top", run: 9000), stage("Low", depth: 1.05, inflow: 100)]
+  day = simulate_day(plan_of(flight, [boat("Ann", 0, :up)], closes: 1))
+  expect (day.water.basins[0].run, day.water.basins[1].in_pound) == (50_000, 1_106_000)
+}

@@ -36,11 +36,14 @@ pub data ModelStage {
 
 pub data ModelJob { start: Int, end: Int, at: Int, is_fill: Bool, boat: Text? }
 
+pub data ModelRun { minute: Int, at: Int, litres: Int }
+
 pub data Model {
   plan: Plan,
   stages: List<ModelStage>,
   boats: List<ModelBoat>,
   jobs: List<ModelJob> = [],
+  runs: List<ModelRun> = [],  // One for each minute in which a lock ran some water.
   downstream: Int = 0,
 }
 
@@ -153,6 +156,55 @@ fn Model.work_lock(edit self, at: Int, now: Int) -> Leg? {
   none
 }
 
+fn Model.is_awaited(self, leg: Leg, now: Int) -> Bool {
+  @boats.any(boat => boat.waits.last() == (now, leg))
+}
+
+fn Model.keeps(self, at: Int, now: Int) -> Int {
+  Stage { pound, lock } = @plan.flight[at]
+  to_fill = litres(pound, pound.min_depth_m) + lock.volume_m3.units
+  if @is_awaited(:lock(at), now) and to_fill <= litres(pound, pound.overflow_depth_m) {
+    return to_fill
+  }
+
+  litres(pound, pound.min_depth_m)
+}
+
+fn Model.asked(self, at: Int, now: Int) -> Int {
+  is_bottom = at == @stages.size - 1
+  if is_bottom or @plan.flight[at].lock.run_l_per_s == 0 or @stages[at].free_at > now { return 0 }
+
+  @wants(at + 1, now)
+}
+
+fn Model.wants(self, at: Int, now: Int) -> Int {
+  pound = @plan.flight[at].pound
+  (keeps, asked) = (@keeps(at, now), @asked(at, now))
+  is_named = @is_awaited(:pound(at), now) or keeps > litres(pound, pound.min_depth_m)
+  if not is_named and asked == 0 { return 0 }
+
+  room = litres(pound, pound.overflow_depth_m) - @stages[at].water
+  (keeps + asked - @stages[at].water).clamp(0, room)
+}
+
+fn Model.run_water(edit self, now: Int) {
+  asked = List.filled_by(@stages.size, at => @asked(at, now))
+  for at in 0..@stages.size {
+    flow = @plan.flight[at].lock.run_l_per_s.units * 60 / 10
+    amount = min(flow, min(asked[at], @stages[at].water - @keeps(at, now)))
+    if amount <= 0 { continue }
+
+    @stages[at].water -= amount
+    @stages[at].lowest = min(@stages[at].lowest, @stages[at].water)
+    @pour(at + 1, amount)
+    @runs.push(ModelRun { minute: now, at, litres: amount })
+  }
+}
+
+pub fn Model.run_from(self, at: Int) -> Int {
+  @runs.filter(run => run.at == at).sum(run => run.litres)
+}
+
 fn Model.run(edit self) {
   (opens, closes) = (@plan.opens.minute, @plan.closes.minute)
   for edit boat in @boats { boat.queueing = max(opens - boat.free_at, 0) }
@@ -185,6 +237,7 @@ fn Model.run(edit self) {
       }
     }
 
+    @run_water(now)
     for at in 0..@stages.size {
       @pour(at, @plan.flight[at].pound.inflow_l_per_s.units * 60 / 10)
     }
@@ -256,7 +309,13 @@ pub fn drought_plan(seed: u64) -> Plan {
 pub fn sending_plan(seed: u64) -> Plan {
   var rng = random.new(seed ^ 1)
   var day_plan = [random_plan(seed), uneven_plan(seed), drought_plan(seed)][rng.below(3)]
-  for edit stage in day_plan.flight { stage.pound.bywash = rng.below(2) == 0 }
+  for at, edit stage in day_plan.flight {
+    stage.pound.bywash = rng.below(2) == 0
+    stage.lock.run_l_per_s = Tenths.units([0, 7, 1000, 2500, 90_000][rng.below(5)])
+
+    // Lower pounds often have no other water to wait for.
+    if at > 0 and rng.below(2) == 0 { stage.pound.inflow_l_per_s = 0 }
+  }
 
   day_plan
 }
@@ -273,6 +332,7 @@ fn expect_as_modelled(day_plan: Plan) {
   expect day.water.basins.map(b => (b.in_pound, b.lowest, Int(b.spilled), b.drawn, b.is_lock_full))
     == model.stages.map(s => (s.water, s.lowest, s.spilled, s.used, s.is_full))
   expect day.water.basins.map(b => Int(b.bywashed)) == model.stages.map(s => s.bywashed)
+  for at, basin in day.water.basins { expect basin.run == model.run_from(at) }
 
   expect day.voyages.size == model.boats.size
   for index, voyage in day.voyages {

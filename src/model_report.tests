@@ -33,7 +33,7 @@ fn summary(model: Model) -> List<Text> {
   [
     "Boats: {finished} finished, {stranded} stranded",
     "Water used: {used} m³ in {counted(model.jobs.count(job => job.is_fill), "fill")}",
-    "Drawn from the top pound: {thousandths(model.stages[0].used)} m³",
+    "Drawn from the top pound: {thousandths(model.stages[0].used + model.run_from(0))} m³",
     "Waits for water: {minutes}, by {counted(model.boats.count(b => b.waits.size > 0), "boat")}",
   ]
 }

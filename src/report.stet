@@ -59,7 +59,7 @@ fn summary(day: Day) -> Text {
   finished = day.voyages.count(voyage => voyage.place is :finished(_))
   fills = day.operations.count(operation => operation.action is :fill)
   used = day.water.basins.sum(basin => i128(basin.drawn))
-  from_top = day.water.basins[0].drawn
+  from_top = day.water.basins[0].drawn + day.water.basins[0].run
   delayed = day.voyages.count(voyage => not voyage.delays.is_empty())
 
   // No boat waits for more than a day, so the sum can't overflow.

@@ -31,7 +31,8 @@ pub type Basin {
   pub readonly in_pound: Int,
   pub readonly is_lock_full: Bool,
   pub readonly lowest: Int,     // The least that the pound has held.
-  pub readonly drawn: Int = 0,  // All that the lock has taken from the pound.
+  pub readonly drawn: Int = 0,  // All that fills have taken from the pound.
+  pub readonly run: Int = 0,    // All that has been run down through the lock.
 
   // What has overflowed. Bywashes can bring it from any number of pounds, so it may not fit an Int.
   pub readonly spilled: i128 = 0,
@@ -114,7 +115,7 @@ pub type Water {
   // So it is for each pound alone, whose only other water is what the pound just above sent down.
   claim every at, basin in @basins {
     pound = basin.stage.pound
-    basin.in_pound + basin.spilled + basin.bywashed + basin.drawn
+    basin.in_pound + basin.spilled + basin.bywashed + basin.drawn + basin.run
       == litres_at(pound, pound.start_depth_m) + inflow(pound, @minutes) + from_above(@basins, at)
   }
   claim @downstream == from_above(@basins, @basins.size)
@@ -139,7 +140,8 @@ pub spec fn supplied(stage: Stage, minutes: Int) -> Int {
 }
 
 spec fn from_above(basins: [Basin], at: Int) -> Int {
-  if 1 <= at <= basins.size { basins[at - 1].released() + basins[at - 1].bywashed } else { 0 }
+  above = basins.get(at - 1) else return 0
+  above.released() + above.run + above.bywashed
 }
 
 // What came down the bywash above this pound, between one time and another.
@@ -158,6 +160,7 @@ pub spec fn has_received(before: Basin, after: Basin, litres: Int) -> Bool {
       == before.overflowed() + max(before.in_pound + litres - brim(before.stage.pound), 0)
     and after.is_lock_full == before.is_lock_full
     and after.drawn == before.drawn
+    and after.run == before.run
 }
 
 pub fn Water.new(flight: [Stage]) -> Water {
@@ -243,4 +246,19 @@ pub fn Water.empty(edit self, at: Size) {
   }
 
   @downstream += passed
+}
+
+// Runs these litres through the locks, from the top down.
+pub fn Water.run_down(edit self, litres: [Int]) {
+  var arrived = 0
+  for at, edit basin in @basins {
+    basin.pass_on(arrived, litres[at])
+    arrived = litres[at]
+  }
+}
+
+fn Basin.pass_on(edit self, arrived: Int, run: Int) {
+  @in_pound += arrived - run
+  @run += run
+  @lowest = min(@lowest, @in_pound)
 }

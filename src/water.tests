@@ -56,3 +56,11 @@ test "the bottom pound's bywash goes downstream" {
   water.flow_for_a_minute()
   expect (water.basins[1].spilled, water.downstream) == (0, 70_600)
 }
+
+test "water that's run goes to the next pound, and leaves the locks as they were" {
+  var water = Water.new([stage("Top", starts: :full), stage("Mid", 1.0), stage("Low", 0.9)])
+  water.run_down([30_000, 20_000, 0])
+  expect water.basins.map(basin => (basin.in_pound, basin.lowest, basin.is_lock_full))
+    == [(1_370_000, 1_370_000, true), (1_010_000, 1_000_000, false), (920_000, 900_000, false)]
+  expect water.basins.map(basin => (basin.run, basin.drawn)) == [(30_000, 0), (20_000, 0), (0, 0)]
+}
