@@ -5,7 +5,7 @@ part day_rules
 
 import ./clock { Minute, minutes_per_day }
 import ./plan { Boat, Heading, Lock, Plan }
-import ./running { Activity, litres_to_run }
+import ./running { Activity, RunLog, litres_to_run }
 import ./voyage { Place, Shortage, Voyage, holds_up, is_blamed, is_short, is_within }
 import ./water { Basin, Water, lockful }
 
@@ -26,6 +26,7 @@ pub type Day {
   pub readonly voyages: List<Voyage>,                // In order of arrival.
   pub readonly operations: List<Operation> = [],     // In the order that they began.
   pub readonly blocked: List<Bool>,                  // For each lock, whether a boat is held in it.
+  pub readonly runs: List<RunLog>,                   // For each lock.
   under_way: List<Operation?>,                       // For each lock.
   past: ProofOnly<List<Snapshot>> = proof_only([]),  // For each minute since opening.
 }
@@ -206,7 +207,9 @@ fn Day.spend_minute(edit self) {
   }
 
   for edit voyage in @voyages { voyage.spend_minute(now, @water.basins, @blocked) }
-  @water.run_down(litres_to_run(@water.basins, @find_activities()))
+  litres = litres_to_run(@water.basins, @find_activities())
+  for at, edit log in @runs { log.record(now, litres[at]) }
+  @water.run_down(litres)
   @water.flow_for_a_minute()
 }
 
@@ -230,6 +233,7 @@ pub fn simulate_day(plan: Plan) -> Day {
     water: Water.new(plan.flight),
     voyages: arrivals.map(boat => Voyage.new(boat, plan.opens.minute)),
     blocked: List.filled(plan.flight.size, false),
+    runs: List.filled(plan.flight.size, RunLog.new()),
     under_way: List.filled(plan.flight.size, none),
   }
 

@@ -9,7 +9,7 @@ import ./report
 // the delays.
 data Options {
   file: cli.FileOrDash,  // the flight and its boats, in JSON, or - for standard input
-  timeline: Bool,        // also list every filling and emptying
+  timeline: Bool,        // also list every filling, emptying and run of water
 }
 
 Options is cli.Cli { file as "FILE" }

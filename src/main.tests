@@ -98,3 +98,33 @@ test "other locks work as usual while one is blocked" with scenarios {
 }
 
 test "bywashes feed a pound two locks down" with scenarios { expect_case("bywashes", "-") }
+
+test "water is run down until a lock can be filled" with scenarios { expect_case("run-for-a-fill") }
+
+test "a blocked lock runs water to free its own boat" with scenarios {
+  expect_case("run-through-blocked-lock")
+}
+
+test "a small pound passes water on, and isn't lifted past its overflow" with scenarios {
+  expect_case("run-through-small-pound")
+}
+
+test "a pound keeps a lockful for a boat that's waiting for it" with scenarios {
+  expect_case("run-keeps-a-lockful")
+}
+
+test "nothing is run for a fill that the pound could never give" with scenarios {
+  expect_case("run-for-no-hopeless-fill")
+}
+
+test "runs and bywashes work together" with scenarios { expect_case("run-and-bywashes") }
+
+test "a lock's flow below 0 is a mistake in the plan" with scenarios {
+  with_tool(() => {
+    input = case_file("run-for-a-fill.json").replace(`"run_l_per_s": 300`, `"run_l_per_s": -5`)
+    expect run_command("-", input: input) == CommandResult {
+      exit_code: 1,
+      stderr: "lockflight: \"flight[0].lock.run_l_per_s\": must be 0 to 10000000\n",
+    }
+  })
+}

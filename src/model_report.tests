@@ -127,9 +127,10 @@ fn locks(model: Model) -> List<Text> {
 fn sent_down(model: Model) -> List<Text> {
   var rows = List<Text>()
   for at, stage in model.stages {
-    pound = model.plan.flight[at].pound
-    if pound.bywash {
-      rows.push("{pound.name} 0 0.000 {thousandths(stage.bywashed)}")
+    (pound, lock) = (model.plan.flight[at].pound, model.plan.flight[at].lock)
+    run = "{model.runs.count(run => run.at == at)} {thousandths(model.run_from(at))}"
+    if pound.bywash or lock.run_l_per_s > 0 {
+      rows.push("{pound.name} {run} {thousandths(stage.bywashed)}")
     }
   }
 
@@ -179,6 +180,23 @@ fn jobs(model: Model) -> List<Text> {
   }))
 }
 
+fn runs(model: Model) -> List<Text> {
+  ran = Map.of(model.runs, run => ((run.at, run.minute), run.litres))
+  var rows = List<Text>()
+  for first in model.runs.filter(run => not ran.has((run.at, run.minute - 1))) {
+    var minutes = 0, total = 0
+    while ran.get((first.at, first.minute + minutes)) is some(amount) {
+      minutes += 1
+      total += amount
+    }
+
+    lock = model.plan.flight[first.at].lock.name
+    rows.push("{time(first.minute)} {lock} {minutes} {thousandths(total)}")
+  }
+
+  table_of("Runs", "Start Lock Minutes Run m³", rows)
+}
+
 fn expect_lines(text: Str, expected: [Text]) {
   lines = text.lines().map(line => line.words().list().join(" "))
 
@@ -192,5 +210,5 @@ test "the report and the timeline say just what the model does" (seed: u64) {
   day = simulate_day(model.plan)
   about_boats = summary(model) + passages(model) + water_waits(model) + stranded(model)
   expect_lines(report(day), about_boats + locks(model) + pounds_and_balance(model))
-  expect_lines(timeline(day), jobs(model))
+  expect_lines(timeline(day), jobs(model) + runs(model))
 }

@@ -4,6 +4,7 @@ import unicode { Align }
 import ./clock
 import ./day { Day, times_begun }
 import ./plan { Thousandths }
+import ./running { Spell }
 import ./voyage { Shortage, Voyage, is_short }
 import ./water { Basin, starting_litres }
 
@@ -204,10 +205,15 @@ fn pounds(day: Day) -> Text {
 
 fn sent_down(day: Day) -> Text {
   var rows = List<List<Text>>()
-  for basin in day.water.basins {
-    if not basin.stage.pound.bywash { continue }
+  for at, basin in day.water.basins {
+    if not basin.stage.pound.bywash and basin.stage.lock.run_l_per_s == 0 { continue }
 
-    rows.push([basin.stage.pound.name, "0", cubic_metres(0), cubic_metres(basin.bywashed)])
+    rows.push([
+      basin.stage.pound.name,
+      "{day.runs[at].minutes()}",
+      cubic_metres(basin.run),
+      cubic_metres(basin.bywashed),
+    ])
   }
 
   section("Water sent down", ["Pound", "Minutes run", "Run m³", "Bywash m³"], 1, rows)
@@ -246,7 +252,7 @@ pub fn report(day: Day) -> Text {
     + balance(day)
 }
 
-pub fn timeline(day: Day) -> Text {
+fn operations(day: Day) -> Text {
   var rows = List<List<Text>>()
   for operation in day.operations {
     lock = day.water.basins[operation.at].stage.lock
@@ -261,3 +267,25 @@ pub fn timeline(day: Day) -> Text {
 
   section("Timeline", ["Start", "Lock", "Action", "Boat", "Minutes"], 4, rows)
 }
+
+fn runs(day: Day) -> Text {
+  var spells = List<(Size, Spell)>()
+  for at, log in day.runs {
+    for spell in log.spells { spells.push((at, spell)) }
+  }
+
+  spells.sort_by(((at, spell)) => (spell.from, at))
+  var rows = List<List<Text>>()
+  for (at, spell) in spells {
+    rows.push([
+      clock.format(spell.from),
+      day.water.basins[at].stage.lock.name,
+      "{spell.until - spell.from}",
+      cubic_metres(spell.litres),
+    ])
+  }
+
+  section("Runs", ["Start", "Lock", "Minutes", "Run m³"], 2, rows)
+}
+
+pub fn timeline(day: Day) -> Text { operations(day) + runs(day) }

@@ -1,5 +1,6 @@
-// How much water the keepers run down through each lock in one minute. Every amount is in litres.
+// How much water the keepers run down through each lock, and when. Every amount is in litres.
 
+import ./clock { Minute }
 import ./water { Basin }
 
 // What's going on at a pound and its lock, once the locks have started their jobs.
@@ -51,3 +52,24 @@ pub fn litres_to_run(basins: [Basin], activities: [Activity]) -> List<Int> {
 
   litres
 }
+
+// An unbroken spell of minutes in which a lock ran some water.
+pub data Spell { from: Minute, until: Minute, litres: Int }
+
+// When one lock has run water.
+pub type RunLog { pub readonly spells: List<Spell> = [] }
+
+pub fn RunLog.new() -> RunLog { RunLog {} }
+
+// Accounts for the minute that begins now.
+pub fn RunLog.record(edit self, now: Int, litres: Int) {
+  if litres == 0 { return }
+
+  if @spells.last() is some(last) and last.until == now {
+    @spells[@spells.size - 1] = Spell { ..last, until: now + 1, litres: last.litres + litres }
+  } else {
+    @spells.push(Spell { from: now, until: now + 1, litres })
+  }
+}
+
+pub fn RunLog.minutes(self) -> Int { @spells.sum(spell => spell.until - spell.from) }

@@ -47,3 +47,11 @@ test "a wait for a fill that the pound could never give is ignored" {
   flight = [stage("Top", volume: 500.001, run: 100), stage("Low", 0.9)]
   expect run_on(flight, [to_fill, to_enter]) == [6_000, 0]
 }
+
+test "a minute with nothing run ends a spell" {
+  var log = RunLog.new()
+  for minute, litres in [0, 5, 7, 0, 1] { log.record(minute, litres) }
+  expect log.spells
+    == [Spell { from: 1, until: 3, litres: 12 }, Spell { from: 4, until: 5, litres: 1 }]
+  expect log.minutes() == 3
+}

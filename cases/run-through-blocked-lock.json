@@ -1,0 +1,19 @@
+{
+  "opens": "08:00", "closes": "10:00",
+  "flight": [
+    {
+      "pound": {"name": "Summit", "area_m2": 20000, "start_depth_m": 1.4, "min_depth_m": 1.2,
+                "overflow_depth_m": 1.4},
+      "lock": {"name": "Top Lock", "volume_m3": 100, "run_l_per_s": 250}
+    },
+    {
+      "pound": {"name": "Mill Pound", "area_m2": 1200, "start_depth_m": 0.9, "min_depth_m": 1.2,
+                "overflow_depth_m": 1.4, "cruise_minutes": 3},
+      "lock": {"name": "Bottom Lock", "volume_m3": 100}
+    }
+  ],
+  "boats": [
+    {"name": "Avon", "arrives": "08:00", "heading": "down"},
+    {"name": "Brent", "arrives": "08:00", "heading": "down"}
+  ]
+}
