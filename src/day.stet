@@ -22,6 +22,7 @@ pub data Operation {
 
 pub type Day {
   opens: Minute,
+  has_flows: Bool,  // Whether any lock can run water. If not, the day needn't look for any to run.
   pub readonly water: Water,
   pub readonly voyages: List<Voyage>,                // In order of arrival.
   pub readonly operations: List<Operation> = [],     // In the order that they began.
@@ -207,9 +208,12 @@ fn Day.spend_minute(edit self) {
   }
 
   for edit voyage in @voyages { voyage.spend_minute(now, @water.basins, @blocked) }
-  litres = litres_to_run(@water.basins, @find_activities())
-  for at, edit log in @runs { log.record(now, litres[at]) }
-  @water.run_down(litres)
+  if @has_flows {
+    litres = litres_to_run(@water.basins, @find_activities())
+    for at, edit log in @runs { log.record(now, litres[at]) }
+    @water.run_down(litres)
+  }
+
   @water.flow_for_a_minute()
 }
 
@@ -230,6 +234,7 @@ pub fn simulate_day(plan: Plan) -> Day {
   arrivals = plan.boats.sorted_by(boat => boat.arrives.minute)
   var day = Day {
     opens: plan.opens.minute,
+    has_flows: plan.flight.any(stage => stage.lock.litres_per_minute() > 0),
     water: Water.new(plan.flight),
     voyages: arrivals.map(boat => Voyage.new(boat, plan.opens.minute)),
     blocked: List.filled(plan.flight.size, false),
