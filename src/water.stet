@@ -91,9 +91,14 @@ pub fn Basin.can_ever_fill(self) -> Bool {
 fn Basin.receive(edit self, litres: i128) -> i128 {
   require litres >= 0
 
-  kept = Int(min(litres, @stage.pound.overflow_litres() - @in_pound))
-  excess = litres - kept
-  @in_pound += kept
+  room = @stage.pound.overflow_litres() - @in_pound
+  if litres <= room {
+    @in_pound += Int(litres)
+    return 0
+  }
+
+  excess = litres - room
+  @in_pound += room
   if not @stage.pound.bywash {
     @spilled += excess
     return 0
