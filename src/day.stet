@@ -5,9 +5,11 @@ part day_rules
 
 import ./clock { Minute, minutes_per_day }
 import ./plan { Boat, Heading, Lock, Plan }
-import ./running { Activity, RunLog, litres_to_run }
-import ./voyage { Place, Shortage, Voyage, holds_up, is_blamed, is_short, is_within }
-import ./water { Basin, Water, lockful }
+import ./running { Activity, RunLog, due_to_run, is_called_for, run_water }
+import ./voyage {
+  Need, Place, Shortage, Voyage, blocks_within, holds_up, is_blamed, is_short, is_within,
+}
+import ./water { Basin, Water, lockful, most_run }
 
 pub type Action = fill | empty
 
@@ -49,6 +51,11 @@ pub type Day {
   claim @nobody_is_aground()
   claim every voyage in @voyages { voyage.has_somewhere_to_be(@water.basins) }
   claim @nobody_was_left_between()
+  claim @has_flows == any basin in @water.basins { most_run(basin.stage.lock) > 0 }
+  claim every at, basin in @water.basins {
+    @runs.get(at) is some(log) and basin.run == log.litres()
+  }
+  claim @no_water_is_run_in_vain()
 
 fn Day.now(self) -> Int { @opens + @water.minutes }
 
@@ -182,10 +189,26 @@ fn Day.catch_up(edit self) {
   @move_boats()
 }
 
-fn Day.find_activities(self) -> List<Activity> {
-  var activities = @under_way.map(work => Activity { is_lock_working: work is not none })
-  for voyage in @voyages {
-    shortage = voyage.shortage(@water.basins, @blocked) else continue
+fn find_activities(
+  under_way: [Operation?],
+  voyages: [Voyage],
+  basins: [Basin],
+  blocked: [Bool],
+) -> List<Activity> {
+  proved require under_way.size == basins.size and blocks_within(blocked, basins.size)
+  proved require every voyage in voyages { is_within(voyage.place, basins.size) }
+  claim result.size == basins.size
+  claim every at, activity in result {
+    activity == activity_at(at, under_way, voyages, basins, blocked)
+  }
+
+  var activities = under_way.map(work => Activity { is_lock_working: work is not none })
+  for done, voyage in voyages {
+    invariant activities.size == basins.size and every at, activity in activities {
+      activity == activity_at(at, under_way, voyages[..done], basins, blocked)
+    }
+
+    shortage = voyage.shortage(basins, blocked) else continue
     match shortage.need {
       :entry => activities[shortage.at].is_entry_awaited = true
       :fill => activities[shortage.at].is_fill_awaited = true
@@ -200,6 +223,12 @@ fn Day.spend_minute(edit self) {
   proved require @time() < minutes_per_day
   claim @boats() == (old self).boats() and @water.minutes == old @water.minutes + 1
 
+  // Each lock runs just what the rule gives, for this minute's water, waits and work.
+  claim every at, basin in @water.basins {
+    before = (old @water).basins
+    basin.run == before[at].run + due_to_run(before, (old self).activities(), at)
+  }
+
   now = @now()
   @past =
     proof_only(@past + [Snapshot { basins: @water.basins, voyages: @voyages, blocked: @blocked }])
@@ -209,9 +238,13 @@ fn Day.spend_minute(edit self) {
 
   for edit voyage in @voyages { voyage.spend_minute(now, @water.basins, @blocked) }
   if @has_flows {
-    litres = litres_to_run(@water.basins, @find_activities())
-    for at, edit log in @runs { log.record(now, litres[at]) }
-    @water.run_down(litres)
+    activities = find_activities(@under_way, @voyages, @water.basins, @blocked)
+    prove activities == (old self).activities()
+    prove every at in 0..activities.size {
+      if is_called_for(activities, at) { is_awaited_below(at, @past[@past.size - 1]) }
+    }
+
+    run_water(edit @water, edit @runs, activities, now)
   }
 
   @water.flow_for_a_minute()

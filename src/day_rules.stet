@@ -12,6 +12,7 @@ spec fn Day.boats(self) -> [Boat] { @voyages.map(voyage => voyage.boat) }
 spec fn Day.is_well_formed(self) -> Bool {
   @under_way.size == @water.basins.size
     and @blocked.size == @water.basins.size
+    and @runs.size == @water.basins.size
     and @past.size == @water.minutes
     and (every snapshot in @past {
       snapshot.voyages.size == @voyages.size and snapshot.blocked.size == @blocked.size
@@ -29,7 +30,7 @@ spec fn Day.is_in_range(self) -> Bool {
     and (every operation in @operations { 0 <= operation.from <= @time() })
     and (every at, basin in @water.basins {
       free_at = if @under_way.get(at) is some(some(work)) { work.until } else { @time() }
-      basin.drawn <= 1_000_000_000 * free_at
+      basin.drawn <= 1_000_000_000 * free_at and basin.run <= 600_000_000 * @water.minutes
     })
     and every voyage in @voyages { voyage.blames_within(@water.basins.size) }
 }
@@ -232,6 +233,63 @@ spec fn Day.nobody_was_left_between(self) -> Bool {
   every snapshot in @past {
     every voyage in snapshot.voyages { voyage.has_somewhere_to_be(snapshot.basins) }
   }
+}
+
+// In each minute that a lock ran water, it was neither filling nor emptying, and a boat was waiting
+// for water in some pound below it.
+spec fn Day.no_water_is_run_in_vain(self) -> Bool {
+  every at, log in @runs {
+    every minute: Int {
+      if log.covers(minute) {
+        @past.get(minute - @opens) is some(snapshot)
+          and is_awaited_below(at, snapshot)
+          and every operation in @operations {
+            not (operation.at == at and operation.from <= minute < operation.until)
+          }
+      }
+    }
+  }
+}
+
+spec fn is_awaited_below(at: Int, snapshot: Snapshot) -> Bool {
+  Snapshot { basins, voyages, blocked } = snapshot
+  any below in at + 1..basins.size {
+    is_awaited(below, :entry, voyages, basins, blocked)
+      or is_awaited(below, :fill, voyages, basins, blocked)
+  }
+}
+
+spec fn is_awaited(
+  at: Int,
+  need: Need,
+  voyages: [Voyage],
+  basins: [Basin],
+  blocked: [Bool],
+) -> Bool {
+  pound = Size.of(at) else return false
+  any voyage in voyages {
+    holds_up(Shortage { at: pound, need }, voyage.place, basins, blocked)
+  }
+}
+
+spec fn activity_at(
+  at: Int,
+  under_way: [Operation?],
+  voyages: [Voyage],
+  basins: [Basin],
+  blocked: [Bool],
+) -> Activity {
+  Activity {
+    is_lock_working: under_way.get(at) is some(some(_)),
+    is_entry_awaited: is_awaited(at, :entry, voyages, basins, blocked),
+    is_fill_awaited: is_awaited(at, :fill, voyages, basins, blocked),
+  }
+}
+
+spec fn Day.activities(self) -> [Activity] {
+  range_list(0, @under_way.size).map(at => {
+    activity_at(at, @under_way, @voyages, @water.basins, @blocked)
+  })
 }
 
 // Take any minute in which a boat sat in a chamber and wasn't being raised or lowered. That minute

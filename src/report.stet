@@ -5,8 +5,8 @@ import ./clock
 import ./day { Day, times_begun }
 import ./plan { Thousandths }
 import ./running { Spell }
-import ./voyage { Shortage, Voyage, is_short }
-import ./water { Basin, starting_litres }
+import ./voyage { Shortage, Voyage, blocks_within, is_short, is_within }
+import ./water { Basin, starting_litres, supplied }
 
 // Totals are i128s, since a flight may have any number of pounds.
 fn cubic_metres(litres: i128) -> Text {
@@ -140,6 +140,7 @@ fn describe_shortage(shortage: Shortage, basins: [Basin]) -> Text {
 
 // Returns none for a boat that finished.
 fn why_stranded(voyage: Voyage, basins: [Basin], blocked: [Bool]) -> Text? {
+  proved require is_within(voyage.place, basins.size) and blocks_within(blocked, basins.size)
   claim (result is none) == (voyage.place is :finished(_))
 
   if voyage.shortage(basins, blocked) is some(shortage) {
@@ -230,7 +231,9 @@ fn balance(day: Day) -> Text {
   at_start = basins.sum(basin => i128(starting_litres(basin.stage)))
   inflow = basins.sum(basin => i128(basin.stage.pound.litres_per_minute() * day.water.minutes))
   at_end = basins.sum(basin => i128(basin.stored()))
-  spilled = basins.sum(basin => basin.spilled)
+  spilled = day.water.spilled()
+  prove at_end + spilled == basins.sum(basin => basin.in_pound + basin.in_lock() + basin.spilled)
+  prove at_start + inflow == basins.sum(basin => supplied(basin.stage, day.water.minutes))
   section("Water balance", ["", "In m³", "Out m³"], 1, [
     ["Stored at opening", cubic_metres(at_start)],
     ["Inflow", cubic_metres(inflow)],
@@ -269,17 +272,18 @@ fn operations(day: Day) -> Text {
 }
 
 fn runs(day: Day) -> Text {
-  var spells = List<(Size, Spell)>()
+  var spells = List<(Str, Spell)>()
   for at, log in day.runs {
-    for spell in log.spells { spells.push((at, spell)) }
+    for spell in log.spells { spells.push((day.water.basins[at].stage.lock.name, spell)) }
   }
 
-  spells.sort_by(((at, spell)) => (spell.from, at))
+  // The sort is stable, so spells that start together stay in order from the top down.
+  spells.sort_by(((_, spell)) => spell.from)
   var rows = List<List<Text>>()
-  for (at, spell) in spells {
+  for (lock, spell) in spells {
     rows.push([
       clock.format(spell.from),
-      day.water.basins[at].stage.lock.name,
+      lock,
       "{spell.until - spell.from}",
       cubic_metres(spell.litres),
     ])

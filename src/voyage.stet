@@ -22,6 +22,11 @@ pub spec fn is_within(place: Place, stages: Int) -> Bool {
   }
 }
 
+// There's a mark for each lock, and the bottom one, which has open water below, isn't blocked.
+pub spec fn blocks_within(blocked: [Bool], stages: Int) -> Bool {
+  blocked.size == stages and blocked.get(stages - 1) != true
+}
+
 // A pound has too little water to fill its lock, or to float a boat at all.
 pub type Need = fill | entry
 pub data Shortage { at: Size, need: Need }
@@ -246,6 +251,7 @@ fn entry_shortage(at: Size, basins: [Basin]) -> Shortage? {
 // filled, so its pound holds up all who wait there, on either side. While a lock is blocked, the
 // pound below it does so instead.
 pub fn Voyage.shortage(self, basins: [Basin], blocked: [Bool]) -> Shortage? {
+  proved require is_within(@place, basins.size) and blocks_within(blocked, basins.size)
   claim every shortage: Shortage {
     (result == shortage) == holds_up(shortage, @place, basins, blocked)
   }
@@ -263,7 +269,8 @@ pub fn Voyage.shortage(self, basins: [Basin], blocked: [Bool]) -> Shortage? {
 
 // Accounts for the minute that begins now.
 pub fn Voyage.spend_minute(edit self, now: Int, basins: [Basin], blocked: [Bool]) {
-  proved require 0 <= now < minutes_per_day
+  proved require 0 <= now < minutes_per_day and @adds_up(now)
+  proved require is_within(@place, basins.size) and blocks_within(blocked, basins.size)
   claim if (old self).blames_within(basins.size) { @blames_within(basins.size) }
   claim every shortage: Shortage {
     every minute: Int {
@@ -273,7 +280,7 @@ pub fn Voyage.spend_minute(edit self, now: Int, basins: [Basin], blocked: [Bool]
     }
   }
 
-  claim if (old self).adds_up(now) and (old self).is_up_to_date(now, basins) { @adds_up(now + 1) }
+  claim if (old self).is_up_to_date(now, basins) { @adds_up(now + 1) }
   claim @moving == old @moving + Int(@place is :cruising(_, _) | :in_lock(_, _))
 
   if @shortage(basins, blocked) is some(shortage) { return @add_delay(shortage, now) }

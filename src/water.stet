@@ -19,11 +19,16 @@ pub spec fn inflow(pound: Pound, minutes: Int) -> Int {
   pound.inflow_l_per_s.units * 60 / 10 * minutes
 }
 
+pub spec fn most_run(lock: Lock) -> Int { lock.run_l_per_s.units * 60 / 10 }  // In a minute.
+
 // Those count on depths in millimetres, volumes in litres and flows in tenths of a litre a second.
 claim Depth(1).units == 1000, Volume(1).units == 1000, Flow(1).units == 10
 
-// More than a lock can draw in a day. It's proved of every run, and keeps the sums in range.
+// More than a lock can draw or run in a day. It's proved of every run, and keeps the sums in range.
 const most_drawn = 10_000_000_000_000
+
+// More than a pound and its lock can start with and gain by inflow in a day.
+const most_supplied = 11_000_000_000_000
 
 // The water in one pound and in the lock at its lower end.
 pub type Basin {
@@ -39,7 +44,7 @@ pub type Basin {
   pub readonly bywashed: i128 = 0,
 }
   claim @lowest <= @in_pound <= brim(@stage.pound)
-  claim @spilled >= 0 and @bywashed >= 0 and 0 <= @drawn <= most_drawn
+  claim @spilled >= 0 and @bywashed >= 0 and 0 <= @drawn <= most_drawn and 0 <= @run <= most_drawn
   claim if @stage.pound.bywash { @spilled == 0 } else { @bywashed == 0 }
 
   // A pound never falls below its minimum, or below its start if that is lower.
@@ -118,11 +123,7 @@ pub type Water {
     == @basins.sum(basin => supplied(basin.stage, @minutes))
 
   // So it is for each pound alone, whose only other water is what the pound just above sent down.
-  claim every at, basin in @basins {
-    pound = basin.stage.pound
-    basin.in_pound + basin.spilled + basin.bywashed + basin.drawn + basin.run
-      == litres_at(pound, pound.start_depth_m) + inflow(pound, @minutes) + from_above(@basins, at)
-  }
+  claim each_pound_adds_up(@basins, @minutes)
   claim @downstream == from_above(@basins, @basins.size)
 
   // The flight stays the same, a pound overflows only when it's brim full, and `lowest` misses
@@ -144,6 +145,25 @@ pub spec fn supplied(stage: Stage, minutes: Int) -> Int {
     + inflow(stage.pound, minutes)
 }
 
+spec fn each_pound_adds_up(basins: [Basin], minutes: Int) -> Bool {
+  every at, basin in basins {
+    pound = basin.stage.pound
+    basin.in_pound + basin.spilled + basin.bywashed + basin.drawn + basin.run
+      == litres_at(pound, pound.start_depth_m) + inflow(pound, minutes) + from_above(basins, at)
+  }
+}
+
+// If each pound adds up then so do the top few together, and they send down no more than they got.
+proof fn top_pounds_add_up(basins: [Basin], minutes: Minutes, count: Int) {
+  require each_pound_adds_up(basins, minutes), 0 <= count <= basins.size
+  claim basins[..count].sum(basin => basin.in_pound + basin.in_lock() + basin.spilled)
+      + from_above(basins, count)
+    == basins[..count].sum(basin => supplied(basin.stage, minutes))
+  claim every at in 0..=count { from_above(basins, at) <= at * most_supplied }
+
+  if count > 0 { top_pounds_add_up(basins, minutes, count - 1) }
+}
+
 spec fn from_above(basins: [Basin], at: Int) -> Int {
   above = basins.get(at - 1) else return 0
   above.released() + above.run + above.bywashed
@@ -160,7 +180,9 @@ pub spec fn washed_into(before: [Basin], after: [Basin], at: Int) -> Int {
 
 // The pound keeps all of this water that fits below its overflow level, and the rest overflows.
 pub spec fn has_received(before: Basin, after: Basin, litres: Int) -> Bool {
-  after.in_pound == min(before.in_pound + litres, brim(before.stage.pound))
+  after.stage == before.stage
+    and after.lowest == before.lowest
+    and after.in_pound == min(before.in_pound + litres, brim(before.stage.pound))
     and after.overflowed()
       == before.overflowed() + max(before.in_pound + litres - brim(before.stage.pound), 0)
     and after.is_lock_full == before.is_lock_full
@@ -174,6 +196,22 @@ pub fn Water.new(flight: [Stage]) -> Water {
   Water { basins: flight.map(stage => Basin.new(stage)) }
 }
 
+pub fn Water.spilled(self) -> i128 {
+  claim result == @basins.sum(basin => basin.spilled)
+  claim 0 <= result and result + @downstream <= @basins.size * most_supplied
+
+  var total: i128 = 0
+  for at, basin in @basins {
+    invariant total == @basins[..at].sum(above => above.spilled)
+    invariant 0 <= total and total + from_above(@basins, at) <= at * most_supplied
+
+    proof top_pounds_add_up(@basins, @minutes, at + 1)
+    total += basin.spilled
+  }
+
+  total
+}
+
 pub fn Water.flow_for_a_minute(edit self) {
   proved require @minutes < minutes_per_day
   claim @minutes == old @minutes + 1
@@ -182,13 +220,21 @@ pub fn Water.flow_for_a_minute(edit self) {
     has_received((old @basins)[at], basin, litres)
   }
 
+  proof top_pounds_add_up(@basins, @minutes, @basins.size)
   var passed: i128 = 0
-  for edit basin in @basins {
+  for at, edit basin in @basins {
+    invariant passed == washed_into(old @basins, @basins, at) and 0 <= passed <= at * most_supplied
+    invariant every above in 0..at {
+      litres = inflow(@basins[above].stage.pound, 1) + washed_into(old @basins, @basins, above)
+      has_received((old @basins)[above], @basins[above], litres)
+    }
+
     passed = basin.receive(passed + basin.stage.pound.litres_per_minute())
   }
 
   @downstream += passed
   @minutes += 1
+  proof top_pounds_add_up(@basins, @minutes, @basins.size)
 }
 
 // Fills an empty lock from the pound above. Returns false if the pound can't spare the water.
@@ -233,7 +279,10 @@ pub fn Water.empty(edit self, at: Size) {
   claim every other, basin in @basins {
     before = (old @basins)[other]
     if other == at {
-      not basin.is_lock_full and basin.in_pound == before.in_pound and basin.drawn == before.drawn
+      not basin.is_lock_full
+        and basin.in_pound == before.in_pound
+        and basin.drawn == before.drawn
+        and basin.run == before.run
     } else if other == at + 1 {
       has_received(before, basin, lockful(@basins[at].stage.lock))
     } else if washed_into(old @basins, @basins, other) > 0 {
@@ -243,26 +292,76 @@ pub fn Water.empty(edit self, at: Size) {
     }
   }
 
+  proof top_pounds_add_up(@basins, @minutes, @basins.size)
   @basins[at].is_lock_full = false
+  spec emptied = @basins
+  spec litres = lockful(@basins[at].stage.lock)
   var passed = i128(@basins[at].stage.lock.litres()), below = at + 1
   while passed > 0 and below < @basins.size {
+    invariant at < below <= @basins.size and @basins.size == emptied.size
+    invariant passed
+      == (if below == at + 1 { litres } else { washed_into(emptied, @basins, below) })
+    invariant 0 <= passed <= litres
+    invariant every other, basin in @basins {
+      arrived = if other == at + 1 { litres } else { washed_into(emptied, @basins, other) }
+      if at < other < below {
+        arrived > 0 and has_received(emptied[other], basin, arrived)
+      } else {
+        basin == emptied[other]
+      }
+    }
+
     passed = @basins[below].receive(passed)
     below += 1
   }
 
   @downstream += passed
+  proof top_pounds_add_up(@basins, @minutes, @basins.size)
 }
 
-// Runs these litres through the locks, from the top down.
-pub fn Water.run_down(edit self, litres: [Int]) {
-  var arrived = 0
-  for at, edit basin in @basins {
-    basin.pass_on(arrived, litres[at])
-    arrived = litres[at]
+pub spec fn run_into(litres: [Int], at: Int) -> Int { litres.get(at - 1) else 0 }
+
+// Running these litres through the locks, from the top down, lifts no pound past its overflow level
+// and takes none below its minimum. Nothing is run through the bottom lock.
+pub spec fn is_safe_to_run(basins: [Basin], litres: [Int]) -> Bool {
+  litres.size == basins.size and run_into(litres, basins.size) == 0 and every at, basin in basins {
+    highest = basin.in_pound + run_into(litres, at)
+    litres[at] >= 0
+      and highest <= brim(basin.stage.pound)
+      and (litres[at] == 0 or highest - litres[at] >= minimum(basin.stage.pound))
   }
 }
 
+pub fn Water.run_down(edit self, litres: [Int]) {
+  proved require is_safe_to_run(@basins, litres)
+  proved require every at, basin in @basins { basin.run + litres[at] <= most_drawn }
+
+  // What's run goes to the next pound down, and leaves each lock full or empty as it was.
+  claim every at, basin in @basins {
+    before = (old @basins)[at]
+    basin.in_pound == before.in_pound + run_into(litres, at) - litres[at]
+      and basin.run == before.run + litres[at]
+      and basin.overflowed() == before.overflowed()
+      and basin.is_lock_full == before.is_lock_full
+      and basin.drawn == before.drawn
+  }
+
+  var arrived = 0
+  for at, edit basin in @basins {
+    invariant arrived == run_into(litres, at)
+
+    basin.pass_on(arrived, litres[at])
+    arrived = litres[at]
+  }
+
+  proof top_pounds_add_up(@basins, @minutes, @basins.size)
+}
+
 fn Basin.pass_on(edit self, arrived: Int, run: Int) {
+  proved require arrived >= 0 and @in_pound + arrived <= brim(@stage.pound)
+  proved require run == 0 or (run > 0 and @in_pound + arrived - run >= minimum(@stage.pound))
+  proved require @run + run <= most_drawn
+
   @in_pound += arrived - run
   @run += run
   @lowest = min(@lowest, @in_pound)
