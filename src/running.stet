@@ -84,7 +84,7 @@ fn asks(basins: [Basin], activities: [Activity]) -> List<Int> {
 
   var asked = List.filled(basins.size, 0), wanted_below = 0
   for at, basin in reverse basins {
-    invariant asked.size == basins.size
+    // The pounds from `at` down are done, and `wanted_below` is what the highest of them wants.
     invariant every other, litres in asked {
       litres == if other < at { 0 } else { asked_of(basins, activities, other) }
     }

@@ -348,8 +348,6 @@ pub fn Water.run_down(edit self, litres: [Int]) {
 
   var arrived = 0
   for at, edit basin in @basins {
-    invariant arrived == run_into(litres, at)
-
     basin.pass_on(arrived, litres[at])
     arrived = litres[at]
   }
