@@ -60,6 +60,7 @@ None.
      what that pound now has beyond what it keeps. The water may be passed on in the same minute.
 - Steps 1 and 3 ignore a wait for a fill that the pound couldn't give even at its overflow level.
   Otherwise water is run even if it won't be enough, and boats go on waiting meanwhile.
+- So a lock that boats keep busy all day runs nothing, and no run gets past it to the pounds below.
 - "Drawn from the top pound" includes what was run from it, but not its bywash. "Water used" and the
   Locks table count only fills. A pound's lowest depth counts runs.
 - "Water sent down" has a row for each pound that has a bywash or whose lock's flow is above 0, even if

@@ -7,10 +7,10 @@ waits, the pound behind each wait for water, the boats left stranded, and where 
     tmp/main examples/dry-summit.json             # prints examples/dry-summit.txt
     tmp/main --timeline - < examples/dry-summit.json
 
-`--timeline` also lists every filling and emptying. The exit code is 0 for a report, even with
-stranded boats, 1 for a mistake in the plan, 2 for a wrong command line or a file that can't be read,
-and 3 if the report couldn't be written. If its reader stops early, as `head` does, the command ends
-quietly with 141, like other tools.
+`--timeline` also lists every filling and emptying, and each spell of running water down. The exit code
+is 0 for a report, even with stranded boats, 1 for a mistake in the plan, 2 for a wrong command line or
+a file that can't be read, and 3 if the report couldn't be written. If its reader stops early, as `head`
+does, the command ends quietly with 141, like other tools.
 
 ## The plan
 
@@ -58,10 +58,13 @@ last lock is open water. Boats travel the whole flight, `up` or `down`.
   chamber until the pound below is at its minimum or more, counting the lockful just released.
 - Until then the lock is blocked and starts nothing, and every boat in it or at it is waiting for water
   in the pound below. It may start its next job in the minute that the boat leaves.
+- While a boat waits for water, the locks above that pound run some down to it, if they have a
+  `run_l_per_s` and the pounds can spare it. NOTES.md says just how much.
 - A boat that isn't through by closing is stranded, and the report says where and why.
 
 "Water used" adds up every fill, so water that descends three locks counts three times. "Drawn from
-the top pound" is what the day cost the summit.
+the top pound" is what the day cost the summit, in fills and runs. "Water sent down" gives what each
+pound ran, and what left by its bywash.
 
 ## What's proved, and what's tested
 
@@ -69,14 +72,16 @@ Proved, for the simulation of any plan, in litres that the claims work out from 
 
 **The water** (src/water.stet)
 - The water that was there or flowed in equals what's stored, spilled or passed downstream. It adds up
-  for each pound too, and a lockful goes only to the next pound down.
+  for each pound too. A lockful, a run and a bywash each go only to the next pound down, or downstream
+  from the bottom.
 - No pound falls below its minimum depth, or below its starting depth if that's lower, and none rises
-  above its overflow level. A pound spills only what won't fit below that level.
+  above its overflow level. Only what won't fit below that level overflows, and all of it goes down the
+  pound's bywash if it has one, and is spilled if not.
 - A fill that's tried goes ahead exactly when it leaves its pound at the minimum or more.
 
 **The locks and the boats** (src/day.stet, with the rules in src/day_rules.stet)
 - Each fill in the day's list of operations drew one lockful, each emptying that has ended released
-  one, and no lock moved any other water.
+  one, and no lock moved any other water, apart from its runs.
 - A lock never fills or empties with a boat inside, other than the one that it's carrying. A boat counts
   as inside until it has entered the water beyond. A lock is blocked just while a lowered boat is held
   in it, and that boat leaves in the first minute that the pound below is deep enough.
@@ -92,7 +97,16 @@ Proved, for the simulation of any plan, in litres that the claims work out from 
 - The result has each of the plan's boats exactly once. A boat's minutes of moving, queueing and waiting
   for water add up to the time from its arrival until it finished, or until closing.
 
-**The run**
+**Running water down** (src/running.stet, and the day's claims)
+- A run never takes a pound below its minimum depth, takes nothing from one that's already below it, and
+  never lifts one past its overflow level. The bottom lock never runs.
+- A lock runs water only in a minute when it's neither filling nor emptying, and a boat is waiting for
+  water in some pound below it. Running leaves it full or empty as it was.
+- In each minute, each lock runs exactly what the four steps in NOTES.md give, before the inflows.
+- A lock's spells cover just the minutes in which it ran water, and their litres add up to all that it
+  ran. That adjoining minutes make one spell, and each spell's own amount, are only tested.
+
+**The whole program**
 - Reading the plan from its text, simulating the day, and composing the report and the timeline all end.
   None of them can panic, by an overflow, a bad index or otherwise, whatever the text is. That leaves
   out waiting for input or output, and it doesn't say how much time or memory they take.
@@ -105,5 +119,5 @@ is compared with a separate plain model on random days, and the layout with exam
 cases/. Reading the plan, refusing a wrong one and the exit codes are tested by examples, and the order
 of boats that arrive together by the model.
 
-test/run.sh runs the built program on a large day, with and without a blocked lock, and on the largest
-amounts.
+test/run.sh runs the built program on a large day, with and without a blocked lock, on one that needs
+water run down 100 locks, and on the largest amounts, with and without bywashes.

@@ -1,6 +1,6 @@
 #!/bin/sh
-# Runs the built program, $PROGRAM, on a large day, on the same in a drought, on the largest amounts,
-# with a full disk and with a closed pipe.
+# Runs the built program, $PROGRAM, on a large day, on the same in a drought, on one fed only at its
+# summit, on the largest amounts, with a full disk and with a closed pipe.
 set -eu
 
 expect_line() {
@@ -43,12 +43,32 @@ expect_line '^Drawn from the top pound: 100\.000 m³$'
 [ "$(grep -cE '^B[0-9]+ +P1 is too shallow to enter, by 890\.000 m³$' out)" = 5000 ]
 expect_balance
 
+# Only the summit has an inflow, and no pound can spare a lockful, so water is run down the flight.
+# The boats all go up, since those coming down would keep the top lock too busy to run any.
+plan 100 10000 \
+  '"area_m2": 900, "start_depth_m": 1.2, "min_depth_m": 1.2, "overflow_depth_m": 1.4, "inflow_l_per_s": 0' \
+  '"volume_m3": 100, "run_l_per_s": 500' |
+  sed '1s/"inflow_l_per_s": 0/"inflow_l_per_s": 400/; s/"down"/"up"/' |
+  "$PROGRAM" --timeline - > out
+expect_line '^[0-9:]+ +L98 +[0-9]+ +[0-9,]+\.[0-9]+$'
+[ "$(grep -cE '^P[0-9]+ +1\.200 +1\.200 +1\.200 ' out)" = 100 ]
+expect_balance
+
 # Every amount at its limit, read from a pipe.
 plan 1000 1000 \
   '"area_m2": 100000000, "start_depth_m": 100, "min_depth_m": 0, "overflow_depth_m": 100, "inflow_l_per_s": 10000000' \
   '"volume_m3": 1000000, "fill_minutes": 1, "empty_minutes": 1, "handling_minutes": 0' |
   "$PROGRAM" - > out
 expect_line '^Total +10,864,000,000,000\.000 '
+expect_balance
+
+# The same with bywashes and no boats, so that every pound's inflow leaves by the bottom one's.
+plan 1000 0 \
+  '"area_m2": 100000000, "start_depth_m": 100, "min_depth_m": 0, "overflow_depth_m": 100, "inflow_l_per_s": 10000000, "bywash": true' \
+  '"volume_m3": 1000000, "run_l_per_s": 10000000' |
+  "$PROGRAM" - > out
+expect_line '^P999 +0 +0\.000 +864,000,000,000\.000$'
+expect_line '^Passed downstream +864,000,000,000\.000$'
 expect_balance
 
 # A report that can't be written is a failure.
