@@ -1,7 +1,11 @@
 # Notes
 
 ## Open questions about the spec
-None.
+- May a faster boat pass a slow one in a pound? "Slow boats" doesn't say, and none of its cases has one
+  catching another up. Rule 5 forbids it, so the faster boat stays behind, and takes longer to cross
+  than its own minutes.
+- Is the time that it loses there "Queueing"? It's counted so, which leaves "Moving" as the boat's own
+  time in pounds and locks.
 
 ## Rules that must always hold
 1. No fill leaves a pound below its minimum depth.
@@ -36,6 +40,13 @@ None.
   and one that comes after closing is stranded.
 - Queueing includes the time that a lock takes to turn. While a lock stands empty for lack of water,
   every boat at it, on either side, counts as waiting for water.
+- A boat needs a pound's `cruise_minutes` plus its own `extra_cruise_minutes` to cross it, from the
+  minute that it enters, and they all count as moving. Until it has crossed, it isn't at the next lock,
+  so nothing is turned or run for it, and at closing it's "still crossing".
+- A boat that catches up a slower one going the same way follows it, and they reach the end of the pound
+  in the same minute, in their order. That holds in the top pound too, where boats going up finish. Once
+  its own minutes are up, the follower counts as queueing, even if the next lock is short of water or
+  blocked, and it hasn't crossed until the slower boat has.
 - A boat that's held in a chamber counts as one of that lock's boats, and its emptying keeps its usual
   minutes in the timeline. The time that it's held is a wait for water.
 - A boat that's stranded at a blocked lock is given the same pound and amount as the one inside. Once
