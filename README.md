@@ -45,6 +45,7 @@ last lock is open water. Boats travel the whole flight, `up` or `down`.
 | lock: `fill_minutes`, `empty_minutes` | 1 to 1440 | 5 |
 | lock: `handling_minutes` | added when it carries a boat, 0 to 1440 | 4 |
 | lock: `run_l_per_s` | the most that can be run down through it, as for `inflow_l_per_s` | 0 |
+| boat: `extra_cruise_minutes` | added to its time to cross each pound, a whole number, 0 to 1440 | 0 |
 
 ## How the day runs
 

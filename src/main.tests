@@ -128,3 +128,35 @@ test "a lock's flow below 0 is a mistake in the plan" with scenarios {
     }
   })
 }
+
+test "a slow boat takes longer over each pound, and the usual time in a lock" with scenarios {
+  expect_case("slow-going-down")
+}
+
+test "a slow boat needs its minutes even where others cross in no time" with scenarios {
+  expect_case("slow-going-up")
+}
+
+test "a lock isn't turned for a slow boat that's still crossing" with scenarios {
+  expect_case("slow-saves-a-turn")
+}
+
+test "a slow boat crosses from when it enters, and has no water run meanwhile" with scenarios {
+  expect_case("slow-after-a-wait")
+}
+
+test "a slow boat that's partway across at closing is still crossing" with scenarios {
+  expect_case("slow-at-closing")
+}
+
+test "extra minutes that are out of range or not whole are a mistake in the plan" with scenarios {
+  (value, reason) = each(("-1", "0 to 1440"), ("1441", "0 to 1440"), ("2.5", "a whole number"))
+  field = `"extra_cruise_minutes": `
+  with_tool(() => {
+    input = case_file("slow-going-down.json").replace(field + "7", field + value)
+    expect run_command("-", input: input) == CommandResult {
+      exit_code: 1,
+      stderr: "lockflight: \"boats[0].extra_cruise_minutes\": must be {reason}\n",
+    }
+  })
+}

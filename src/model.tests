@@ -97,7 +97,7 @@ fn Model.move_boat(edit self, index: Int, now: Int) {
       none => boat.finished = now
       some(:pound(at)) if @spare(at) < 0 => break
       some(:pound(at)) => {
-        boat.free_at = now + @plan.flight[at].pound.cruise_minutes
+        boat.free_at = now + @plan.flight[at].pound.cruise_minutes + boat.boat.extra_cruise_minutes
         boat.leg = boat.route.remove(0)
       }
       some(:lock(at)) => {

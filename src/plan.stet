@@ -53,7 +53,13 @@ pub data Stage { pound: Pound, lock: Lock }
 pub type Flight = List<Stage> where it.size > 0, "needs at least one pound and lock"
 
 pub type Heading = up | down
-pub data Boat { name: Name, arrives: ClockTime, heading: Heading }
+
+pub data Boat {
+  name: Name,
+  arrives: ClockTime,
+  heading: Heading,
+  extra_cruise_minutes: Minutes = 0,  // Added to the time to cross each pound.
+}
 
 pub data Plan {
   opens: ClockTime = ClockTime { minute: 0 },

@@ -35,6 +35,7 @@ test "what's left out has a default" {
   expect (plan.opens.minute, plan.closes.minute, pound.cruise_minutes) == (0, 1440, 0)
   expect lock.starts == :empty and not pound.bywash and lock.run_l_per_s == 0
   expect (lock.fill_minutes, lock.empty_minutes, lock.handling_minutes) == (5, 5, 4)
+  expect plan.boats[0].extra_cruise_minutes == 0
 }
 
 test "a mistake is refused, with where it is" {
@@ -66,6 +67,14 @@ test "a lock's flow takes the same values as an inflow" {
   value = each("0", "12.5", "10000000", "-5", "0.05", "10000000.1", `"5"`, "true", "null")
   expect refusal("120.5", `120.5, "run_l_per_s": ` + value)
     == refusal("2.5", value).replace("pound.inflow_l_per_s", "lock.run_l_per_s")
+}
+
+test "a boat's extra minutes are a whole number from 0 to 1440" {
+  (field, path) = (`"up", "extra_cruise_minutes": `, "boats[0].extra_cruise_minutes")
+  expect refusal(`"up"`, field + each("0", "1440")) == "accepted"
+  expect refusal(`"up"`, field + each("-1", "1441")) == "{path}: must be 0 to 1440"
+  expect refusal(`"up"`, field + each("2.5", `"5"`, "true")) == "{path}: must be a whole number"
+  expect refusal(`"up"`, field + "null") == "{path}: is null"
 }
 
 test "names can't repeat" {

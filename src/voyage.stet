@@ -185,7 +185,7 @@ pub fn Voyage.advance(edit self, now: Int, basins: [Basin]) {
 
   // It only enters a pound that's deep enough, and then takes the plan's time to cross it.
   claim every at, basin in basins {
-    cruise = basin.stage.pound.cruise_minutes
+    cruise = basin.stage.pound.cruise_minutes + @boat.extra_cruise_minutes
     if @has_entered_pound(at, basins.size) and not (old self).has_entered_pound(at, basins.size) {
       basin.in_pound >= minimum(basin.stage.pound)
         and (cruise == 0
@@ -227,7 +227,7 @@ pub fn Voyage.place_by(self, now: Int, basins: [Basin]) -> Place {
   if place is :held_in_lock(at) and basins[at + 1].is_navigable() { place = :outside_pound(at + 1) }
 
   if place is :outside_pound(at) and basins[at].is_navigable() {
-    place = :cruising(at, now + basins[at].stage.pound.cruise_minutes)
+    place = :cruising(at, now + basins[at].stage.pound.cruise_minutes + @boat.extra_cruise_minutes)
   }
 
   if place is :cruising(at, until) and until <= now {
