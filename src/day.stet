@@ -157,6 +157,15 @@ fn Day.end_operation(edit self, at: Size) {
   }
 }
 
+// Which ways boats are cruising in a pound.
+data Traffic { down: Bool = false, up: Bool = false }
+
+fn Traffic.goes(self, heading: Heading) -> Bool {
+  if heading is :down { @down } else { @up }
+}
+
+// The boats move in order of arrival, so the traffic that each one finds going its way is ahead of
+// it.
 fn Day.move_boats(edit self) {
   claim every voyage in @voyages { voyage.is_up_to_date(@time(), @water.basins) }
   claim @boats() == (old self).boats()
@@ -164,9 +173,16 @@ fn Day.move_boats(edit self) {
   now = @now()
   spec before = @voyages
   @blocked = List.filled(@blocked.size, false)
+  var traffic = List.filled(@blocked.size, Traffic {})
   for edit voyage in @voyages {
     voyage.advance(now, @water.basins)
-    if voyage.place is :held_in_lock(at) { @blocked[at] = true }
+    match voyage.place {
+      :held_in_lock(at) => @blocked[at] = true
+      :cruising(at, _) if voyage.boat.heading is :down => traffic[at].down = true
+      :cruising(at, _) => traffic[at].up = true
+      :following(at) if not traffic[at].goes(voyage.boat.heading) => voyage.end_crossing(at, now)
+      else => {}
+    }
   }
 
   // Every boat has moved by the same minute and the same water, which is why they keep their order.

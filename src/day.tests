@@ -98,3 +98,43 @@ test "water is run before the inflows, so it takes no account of them" {
   day = simulate_day(plan_of(flight, [boat("Ann", 0, :up)], closes: 1))
   expect (day.water.basins[0].run, day.water.basins[1].in_pound) == (50_000, 1_106_000)
 }
+
+// Each boat's minutes of moving, of queueing and of waiting for water.
+fn Day.times(self) -> List<(Int, Int, Int)> {
+  @voyages.map(voyage => (voyage.moving, voyage.queueing, voyage.minutes_delayed()))
+}
+
+test "a boat that catches up a slow one follows it, and the lock isn't turned until they come" {
+  boats = [boat("Slow", 0, :down, extra: 20), boat("Ann", 1, :down)]
+  day = simulate_day(plan_of([stage("Top", cruise: 5)], boats))
+  expect day.story() == [
+    "25 lock 0 fill nobody",
+    "31 lock 0 empty Slow",
+    "41 lock 0 fill nobody",
+    "47 lock 0 empty Ann",
+  ]
+  expect day.times() == [(35, 6, 0), (15, 41, 0)]
+}
+
+test "boats that follow a slow one over the top pound finish with it" {
+  boats = [boat("Slow", 0, :up, extra: 60), boat("Ann", 0, :up), boat("Bob", 0, :up, extra: 5)]
+  day = simulate_day(plan_of([stage("Top")], boats))
+  expect day.voyages.all(voyage => voyage.place == :finished(70))
+  expect day.times() == [(70, 0, 0), (10, 60, 0), (15, 55, 0)]
+}
+
+test "of two boats that arrive together, the one that's listed first leads" {
+  (slow, ann) = (boat("Slow", 0, :down, extra: 30), boat("Ann", 0, :down))
+  flight = [stage("Top", starts: :full)]
+  expect simulate_day(plan_of(flight, [slow, ann])).story()[0] == "30 lock 0 empty Slow"
+  expect simulate_day(plan_of(flight, [ann, slow])).story()[0] == "0 lock 0 empty Ann"
+}
+
+test "a boat doesn't wait for water, or have any run, while it follows a slow one" {
+  // Ann could have crossed by 26, but Slow takes until 50. The middle pound is 50 m³ short.
+  boats = [boat("Slow", 0, :up, extra: 40), boat("Ann", 0, :up)]
+  flight = [stage("Top", run: 300), stage("Mid", depth: 1.05), stage("Low")]
+  day = simulate_day(plan_of(flight, boats, closes: 51))
+  expect day.voyages.all(voyage => voyage.delays == [delay(1, :fill, 50, 51)])
+  expect day.water.basins[0].run == 18_000
+}

@@ -21,6 +21,10 @@ pub data ModelBoat {
   waits: List<(Int, Leg)> = [],  // Each minute spent waiting for water, and the leg that lacked it.
 }
 
+pub fn ModelBoat.is_crossing(self) -> Bool {
+  @leg is some(:pound(_)) and not @is_in_queue and @finished is none
+}
+
 pub data ModelStage {
   water: Int,
   lowest: Int,
@@ -32,6 +36,7 @@ pub data ModelStage {
   is_emptying: Bool = false,
   above: List<Int> = [],
   below: List<Int> = [],
+  crossing: List<Int> = [],  // The boats in the pound, in the order that they entered it.
 }
 
 pub data ModelJob { start: Int, end: Int, at: Int, is_fill: Bool, boat: Text? }
@@ -93,12 +98,21 @@ pub fn Model.spare(self, at: Int) -> Int {
 fn Model.move_boat(edit self, index: Int, now: Int) {
   var boat = @boats[index]
   while boat.free_at <= now and boat.finished is none and not boat.is_in_queue {
+    if boat.leg is some(:pound(at)) {
+      same_way =
+        @stages[at].crossing.filter(other => @boats[other].boat.heading == boat.boat.heading)
+      if same_way[0] != index { break }
+
+      @stages[at].crossing.retain(other => other != index)
+    }
+
     match boat.route.first() {
       none => boat.finished = now
       some(:pound(at)) if @spare(at) < 0 => break
       some(:pound(at)) => {
         boat.free_at = now + @plan.flight[at].pound.cruise_minutes + boat.boat.extra_cruise_minutes
         boat.leg = boat.route.remove(0)
+        @stages[at].crossing.push(index)
       }
       some(:lock(at)) => {
         boat.is_in_queue = true
@@ -230,6 +244,11 @@ fn Model.run(edit self) {
         continue
       }
 
+      if boat.is_crossing() {
+        boat.queueing += 1
+        continue
+      }
+
       match boat.route[0] {
         :lock(at) if lacking[at] is some(leg) => boat.waits.push((now, leg))
         :lock(_) => boat.queueing += 1
@@ -320,6 +339,17 @@ pub fn sending_plan(seed: u64) -> Plan {
   day_plan
 }
 
+// One of the days above, with some slow boats for the others to catch up.
+pub fn slow_plan(seed: u64) -> Plan {
+  var rng = random.new(seed ^ 2)
+  var day_plan = [random_plan(seed), sending_plan(seed)][rng.below(2)]
+  for edit boat in day_plan.boats {
+    boat.extra_cruise_minutes = [0, 0, 0, 1, 5, 10, 30][rng.below(7)]
+  }
+
+  day_plan
+}
+
 pub fn modelled(plan: Plan) -> Model {
   var model = Model.new(plan)
   model.run()
@@ -357,6 +387,8 @@ test "the boats and the water end up as in the model" (seed: u64) {
 }
 
 test "so do they when water is sent down" (seed: u64) { expect_as_modelled(sending_plan(seed)) }
+
+test "so do they when some boats are slow" (seed: u64) { expect_as_modelled(slow_plan(seed)) }
 
 test "so do they with figures from the ends of their ranges" (day_plan: Plan) {
   expect_as_modelled(day_plan)
@@ -413,7 +445,7 @@ test "each lock fills and empties by turns, and never does two things at once" (
 }
 
 test "no boat is overtaken, and each one's times add up" (seed: u64) {
-  day_plan = random_plan(seed)
+  day_plan = each(random_plan(seed), slow_plan(seed))
   voyages = simulate_day(day_plan).voyages
   for index, voyage in voyages {
     end = if voyage.place is :finished(minute) { minute } else { day_plan.closes.minute }

@@ -3,7 +3,8 @@
 
 import ./day { simulate_day }
 import ./model {
-  Leg, Model, ModelBoat, drought_plan, litres, modelled, random_plan, sending_plan, uneven_plan,
+  Leg, Model, ModelBoat, drought_plan, litres, modelled, random_plan, sending_plan, slow_plan,
+  uneven_plan,
 }
 import ./report { report, timeline }
 
@@ -76,7 +77,7 @@ fn water_waits(model: Model) -> List<Text> {
 
 fn at_closing(model: Model, boat: ModelBoat) -> Text {
   (flight, closes) = (model.plan.flight, model.plan.closes.minute)
-  if boat.free_at > closes {
+  if boat.free_at > closes or boat.is_crossing() {
     return match boat.leg {
       none => "arrives after closing"
       some(:pound(at)) => "still crossing {flight[at].pound.name}"
@@ -205,8 +206,15 @@ fn expect_lines(text: Str, expected: [Text]) {
 }
 
 test "the report and the timeline say just what the model does" (seed: u64) {
-  model =
-    modelled(each(random_plan(seed), uneven_plan(seed), drought_plan(seed), sending_plan(seed)))
+  model = modelled(
+    each(
+      random_plan(seed),
+      uneven_plan(seed),
+      drought_plan(seed),
+      sending_plan(seed),
+      slow_plan(seed),
+    )
+  )
   day = simulate_day(model.plan)
   about_boats = summary(model) + passages(model) + water_waits(model) + stranded(model)
   expect_lines(report(day), about_boats + locks(model) + pounds_and_balance(model))

@@ -149,7 +149,9 @@ fn why_stranded(voyage: Voyage, basins: [Basin], blocked: [Bool]) -> Text? {
 
   match voyage.place {
     :expected => "arrives after closing"
-    :outside_pound(at) | :cruising(at, _) => "still crossing {basins[at].stage.pound.name}"
+    :outside_pound(at) | :cruising(at, _) | :following(at) => {
+      "still crossing {basins[at].stage.pound.name}"
+    }
     :outside_lock(at) => "still queueing at {basins[at].stage.lock.name}"
     :in_lock(at, _) | :held_in_lock(at) => "still in {basins[at].stage.lock.name}"
     :finished(_) => none

@@ -99,3 +99,15 @@ test "the timeline names each boat, in whatever order the plan lists them" {
 
     """
 }
+
+test "a boat that's behind a slow one at closing is still crossing that pound" {
+  boats = [boat("Slow", 0, :up, extra: 1440), boat("Ann", 0, :up)]
+  expect stranded(simulate_day(plan_of([stage("Top"), stage("Low")], boats))) == """
+
+    Stranded
+    Boat  At closing
+    Slow  still crossing Low Pound
+    Ann   still crossing Low Pound
+
+    """
+}

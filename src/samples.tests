@@ -37,8 +37,8 @@ pub fn stage(
   }
 }
 
-pub fn boat(name: Str, minute: Int, heading: Heading) -> Boat {
-  Boat { name, arrives: ClockTime { minute }, heading }
+pub fn boat(name: Str, minute: Int, heading: Heading, extra: Int = 0) -> Boat {
+  Boat { name, arrives: ClockTime { minute }, heading, extra_cruise_minutes: extra }
 }
 
 pub fn plan_of(flight: [Stage], boats: [Boat], opens: Int = 0, closes: Int = 600) -> Plan {

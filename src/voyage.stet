@@ -9,6 +9,7 @@ pub type Place =
   | expected
   | outside_pound(at: Size)
   | cruising(at: Size, until: Int)
+  | following(at: Size)  // It has had its time to cross the pound, but is behind a slower boat.
   | outside_lock(at: Size)
   | in_lock(at: Size, until: Int)
   | held_in_lock(at: Size)  // It has been lowered, and waits in the chamber for the pound below.
@@ -16,7 +17,8 @@ pub type Place =
 
 pub spec fn is_within(place: Place, stages: Int) -> Bool {
   match place {
-    :outside_pound(at) | :cruising(at, _) | :outside_lock(at) | :in_lock(at, _) => at < stages
+    :outside_pound(at) | :cruising(at, _) | :following(at) => at < stages
+    :outside_lock(at) | :in_lock(at, _) => at < stages
     :held_in_lock(at) => at + 1 < stages
     :expected | :finished(_) => true
   }
@@ -51,7 +53,7 @@ pub spec fn holds_up(shortage: Shortage, place: Place, basins: [Basin], blocked:
     :outside_lock(at) if blocked.get(at) == true =>
       shortage.need is :entry and shortage.at == at + 1
     :outside_lock(at) => shortage.need is :fill and shortage.at == at
-    :expected | :cruising(_, _) | :in_lock(_, _) | :finished(_) => false
+    :expected | :cruising(_, _) | :following(_) | :in_lock(_, _) | :finished(_) => false
   }
 }
 
@@ -99,7 +101,7 @@ pub spec fn progress(place: Place, heading: Heading, stages: Int) -> Int {
   match place {
     :expected => 0
     :outside_pound(at) => if is_down { 4 * at + 1 } else { 4 * (stages - at) - 1 }
-    :cruising(at, _) => if is_down { 4 * at + 2 } else { 4 * (stages - at) }
+    :cruising(at, _) | :following(at) => if is_down { 4 * at + 2 } else { 4 * (stages - at) }
     :outside_lock(at) => if is_down { 4 * at + 3 } else { 4 * (stages - at) - 3 }
     :in_lock(at, _) => if is_down { 4 * at + 4 } else { 4 * (stages - at) - 2 }
     :held_in_lock(at) => 4 * at + 5  // As far on as outside the pound below.
@@ -110,7 +112,7 @@ pub spec fn progress(place: Place, heading: Heading, stages: Int) -> Int {
 pub spec fn due(place: Place) -> Int {
   match place {
     :cruising(_, minute) | :in_lock(_, minute) | :finished(minute) => minute
-    :expected | :outside_pound(_) | :outside_lock(_) | :held_in_lock(_) => 0
+    :expected | :outside_pound(_) | :following(_) | :outside_lock(_) | :held_in_lock(_) => 0
   }
 }
 
@@ -155,7 +157,8 @@ pub spec fn Voyage.has_somewhere_to_be(self, basins: [Basin]) -> Bool {
   match @place {
     :outside_pound(at) => is_down and at == 0
     :in_lock(at, _) => is_down or not is_short(Shortage { at, need: :entry }, basins)
-    :expected | :cruising(_, _) | :outside_lock(_) | :held_in_lock(_) | :finished(_) => true
+    :cruising(_, _) | :following(_) | :outside_lock(_) | :held_in_lock(_) => true
+    :expected | :finished(_) => true
   }
 }
 
@@ -165,7 +168,8 @@ pub fn Voyage.enter_lock(edit self, at: Size, until: Int) {
   @place = :in_lock(at, until)
 }
 
-// The boat has taken every step that's due by now, unless it needs a lock or a deeper pound.
+// The boat has taken every step that's due by now, unless it needs a lock, a deeper pound or a
+// clear way ahead.
 pub spec fn Voyage.is_up_to_date(self, now: Int, basins: [Basin]) -> Bool {
   match @place {
     :expected => now < @boat.arrives.minute
@@ -173,12 +177,12 @@ pub spec fn Voyage.is_up_to_date(self, now: Int, basins: [Basin]) -> Bool {
     :held_in_lock(at) =>
       at + 1 < basins.size and basins[at + 1].in_pound < minimum(basins[at + 1].stage.pound)
     :cruising(_, until) | :in_lock(_, until) => now < until
-    :outside_lock(_) | :finished(_) => true
+    :following(_) | :outside_lock(_) | :finished(_) => true
   }
 }
 
 // Takes the boat as far as it can have got by now. That may be several steps, since a pound can
-// take no time to cross.
+// take no time to cross. Once its time in a pound is up, it's following until `end_crossing`.
 pub fn Voyage.advance(edit self, now: Int, basins: [Basin]) {
   proved require basins.size > 0 and is_within(@place, basins.size) and 0 <= now <= minutes_per_day
   claim @is_up_to_date(now, basins)
@@ -230,17 +234,24 @@ pub fn Voyage.place_by(self, now: Int, basins: [Basin]) -> Place {
     place = :cruising(at, now + basins[at].stage.pound.cruise_minutes + @boat.extra_cruise_minutes)
   }
 
-  if place is :cruising(at, until) and until <= now {
-    place = if is_going_down {
-      :outside_lock(at)
-    } else if at > 0 {
-      :outside_lock(at - 1)
-    } else {
-      :finished(now)
-    }
-  }
+  if place is :cruising(at, until) and until <= now { place = :following(at) }
 
   place
+}
+
+// Takes the boat on from a pound in which it has nobody left to follow.
+pub fn Voyage.end_crossing(edit self, at: Size, now: Int) {
+  require @place == :following(at)
+
+  @place = beyond_pound(at, @boat.heading, now)
+}
+
+pub fn beyond_pound(at: Size, heading: Heading, now: Int) -> Place {
+  match heading {
+    :down => :outside_lock(at)
+    :up if at > 0 => :outside_lock(at - 1)
+    :up => :finished(now)
+  }
 }
 
 fn entry_shortage(at: Size, basins: [Basin]) -> Shortage? {
@@ -287,7 +298,7 @@ pub fn Voyage.spend_minute(edit self, now: Int, basins: [Basin], blocked: [Bool]
 
   match @place {
     :cruising(_, _) | :in_lock(_, _) => @moving += 1
-    :outside_pound(_) | :outside_lock(_) | :held_in_lock(_) => @queueing += 1
+    :outside_pound(_) | :following(_) | :outside_lock(_) | :held_in_lock(_) => @queueing += 1
     :expected | :finished(_) => {}
   }
 }
