@@ -7,7 +7,8 @@ import ./clock { Minute, minutes_per_day }
 import ./plan { Boat, Heading, Lock, Plan }
 import ./running { Activity, RunLog, due_to_run, is_called_for, run_water }
 import ./voyage {
-  Need, Place, Shortage, Voyage, blocks_within, holds_up, is_blamed, is_short, is_within,
+  Need, Place, Shortage, Voyage, beyond_pound, blocks_within, holds_up, is_blamed, is_short,
+  is_within,
 }
 import ./water { Basin, Water, lockful, most_run }
 
@@ -47,6 +48,8 @@ pub type Day {
   claim every snapshot in @past { marks_held_boats(snapshot.blocked, snapshot.voyages) }
   claim every voyage in @voyages { voyage.adds_up(@time()) }
   claim @nobody_is_overtaken()
+  claim only_slower_boats_are_followed(@voyages)
+  claim every snapshot in @past { only_slower_boats_are_followed(snapshot.voyages) }
   claim @no_lock_is_skipped()
   claim @nobody_is_aground()
   claim every voyage in @voyages { voyage.has_somewhere_to_be(@water.basins) }
@@ -174,7 +177,14 @@ fn Day.move_boats(edit self) {
   spec before = @voyages
   @blocked = List.filled(@blocked.size, false)
   var traffic = List.filled(@blocked.size, Traffic {})
-  for edit voyage in @voyages {
+  for done, edit voyage in @voyages {
+    invariant traffic.size == @blocked.size and every at, ways in traffic {
+      ways.down == is_cruised(@voyages, done, at, :down)
+        and ways.up == is_cruised(@voyages, done, at, :up)
+    }
+
+    invariant every index in 0..done { has_moved(before, @voyages, index, now, @water.basins) }
+
     voyage.advance(now, @water.basins)
     match voyage.place {
       :held_in_lock(at) => @blocked[at] = true
@@ -185,15 +195,12 @@ fn Day.move_boats(edit self) {
     }
   }
 
-  // Every boat has moved by the same minute and the same water, which is why they keep their order.
-  prove every index, voyage in @voyages {
-    voyage.boat == before[index].boat and voyage.place == before[index].place_by(now, @water.basins)
-  }
-
+  // Every boat has moved by the same minute and the same water, and none has left a pound that an
+  // earlier one is cruising in. That's why they keep their order.
   prove every later, voyage in @voyages {
     every earlier in 0..later { @voyages[earlier].leads(voyage, @water.basins.size) }
   } by {
-    keeps_the_lead(before[earlier], before[later], @voyages[earlier], voyage, now, @water.basins)
+    keeps_the_lead(before, @voyages, earlier, later, now, @water.basins)
   }
 }
 

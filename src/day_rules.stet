@@ -209,6 +209,23 @@ spec fn Day.nobody_is_overtaken(self) -> Bool {
   }
 }
 
+// A boat stays in a pound beyond its own time only while a slower one, which came before it and is
+// going the same way, is still cruising there.
+spec fn only_slower_boats_are_followed(voyages: [Voyage]) -> Bool {
+  every later, voyage in voyages {
+    if voyage.place is :following(at) {
+      any earlier in 0..later {
+        is_cruising(voyages[earlier], at, voyage.boat.heading)
+          and voyages[earlier].boat.extra_cruise_minutes > voyage.boat.extra_cruise_minutes
+      }
+    }
+  }
+}
+
+spec fn is_cruising(voyage: Voyage, at: Int, heading: Heading) -> Bool {
+  voyage.place is :cruising(pound, _) and pound == at and voyage.boat.heading == heading
+}
+
 // Each boat has been carried once by every lock that it has got into or beyond, and by no other.
 spec fn Day.no_lock_is_skipped(self) -> Bool {
   every index, voyage in @voyages {
@@ -222,7 +239,7 @@ spec fn Day.no_lock_is_skipped(self) -> Bool {
 // A boat that's crossing a pound has at least the minimum depth under it.
 spec fn Day.nobody_is_aground(self) -> Bool {
   every voyage in @voyages {
-    if voyage.place is :cruising(at, _) {
+    if voyage.place is :cruising(at, _) | :following(at) {
       not is_short(Shortage { at, need: :entry }, @water.basins)
     }
   }
@@ -343,21 +360,50 @@ spec fn is_waiting(voyage: Voyage, at: Size, heading: Heading) -> Bool {
   voyage.place == :outside_lock(at) and voyage.boat.heading == heading
 }
 
+// One of the first `count` boats is cruising this way in the pound.
+spec fn is_cruised(voyages: [Voyage], count: Int, at: Int, heading: Heading) -> Bool {
+  any index, voyage in voyages { index < count and is_cruising(voyage, at, heading) }
+}
+
+// The boat has gone as far as it can by now, without passing an earlier one in a pound.
+spec fn has_moved(
+  before: [Voyage],
+  after: [Voyage],
+  index: Int,
+  now: Int,
+  basins: [Basin],
+) -> Bool {
+  (some(voyage), some(moved)) = (before.get(index), after.get(index)) else return false
+  heading = voyage.boat.heading
+  alone = voyage.place_by(now, basins)
+  moved.boat == voyage.boat
+    and moved.place == match alone {
+      :following(at) if not is_cruised(after, index, at, heading) => beyond_pound(at, heading, now)
+      else => alone
+    }
+}
+
 // Moving two boats on to the same minute leaves them in the same order.
 proof fn keeps_the_lead(
-  first: Voyage,
-  second: Voyage,
-  moved_first: Voyage,
-  moved_second: Voyage,
+  before: [Voyage],
+  after: [Voyage],
+  earlier: Int,
+  later: Int,
   now: Int,
   basins: [Basin],
 ) {
+  require 0 <= earlier < later < before.size, after.size == before.size
+
+  spec first = before[earlier]
+  spec second = before[later]
+
   require basins.size > 0, 0 <= now <= minutes_per_day
   require first.leads(second, basins.size)
   require first.has_somewhere_to_be(basins), second.has_somewhere_to_be(basins)
   require first.is_on_time(now, basins), first.adds_up(now)
   require is_within(first.place, basins.size), is_within(second.place, basins.size)
-  require moved_first.boat == first.boat, moved_first.place == first.place_by(now, basins)
-  require moved_second.boat == second.boat, moved_second.place == second.place_by(now, basins)
-  claim moved_first.leads(moved_second, basins.size)
+  require has_moved(before, after, earlier, now, basins)
+  require has_moved(before, after, later, now, basins)
+
+  claim after[earlier].leads(after[later], basins.size)
 }

@@ -135,19 +135,23 @@ pub spec fn Voyage.is_in_chamber(self, lock: Size, stages: Int) -> Bool {
 }
 
 // It arrived no later than the other. If they go the same way, it's farther on, or it's in the same
-// place and is done there no later.
+// place and is done there no later. Only a slower boat in a pound may need longer than the other,
+// which then has to follow it.
 pub spec fn Voyage.leads(self, other: Voyage, stages: Int) -> Bool {
   lead = progress(@place, @boat.heading, stages) - progress(other.place, @boat.heading, stages)
+  is_slower =
+    @place is :cruising(_, _) and @boat.extra_cruise_minutes > other.boat.extra_cruise_minutes
   @boat.arrives.minute <= other.boat.arrives.minute
     and (@boat.heading != other.boat.heading
       or lead > 0
-      or (lead == 0 and due(@place) <= due(other.place)))
+      or (lead == 0 and (due(@place) <= due(other.place) or is_slower)))
 }
 
 // A boat that's crossing a pound has no longer to go than one that would enter it now.
 pub spec fn Voyage.is_on_time(self, now: Int, basins: [Basin]) -> Bool {
   :cruising(at, until) = @place else return true
-  basins.get(at) is some(basin) and until <= now + basin.stage.pound.cruise_minutes
+  basins.get(at) is some(basin)
+    and until <= now + basin.stage.pound.cruise_minutes + @boat.extra_cruise_minutes
 }
 
 // No boat is left between a lock and a pound. Only the top pound has room to wait outside it, and
@@ -197,11 +201,13 @@ pub fn Voyage.advance(edit self, now: Int, basins: [Basin]) {
     }
   }
 
-  // It stays put until a step is due, and then it gets farther on.
+  // It stays put until a step is due, and then it gets farther on, or to the end of its own
+  // time in a pound.
   spec before = progress(old @place, (old @boat).heading, basins.size)
   claim if (old self).is_up_to_date(now, basins) { @place == old @place }
   claim if not (old self).is_up_to_date(now, basins) {
     progress(@place, @boat.heading, basins.size) > before
+      or ((old @place) is :cruising(at, _) and @place == :following(at))
   }
 
   @place = @place_by(now, basins)
@@ -241,7 +247,12 @@ pub fn Voyage.place_by(self, now: Int, basins: [Basin]) -> Place {
 
 // Takes the boat on from a pound in which it has nobody left to follow.
 pub fn Voyage.end_crossing(edit self, at: Size, now: Int) {
-  require @place == :following(at)
+  proved require @place == :following(at)
+
+  // It goes to the very next place on its way.
+  claim every stages: Int {
+    progress(@place, @boat.heading, stages) == progress(old @place, @boat.heading, stages) + 1
+  }
 
   @place = beyond_pound(at, @boat.heading, now)
 }
