@@ -59,6 +59,9 @@ last lock is open water. Boats travel the whole flight, `up` or `down`.
   chamber until the pound below is at its minimum or more, counting the lockful just released.
 - Until then the lock is blocked and starts nothing, and every boat in it or at it is waiting for water
   in the pound below. It may start its next job in the minute that the boat leaves.
+- A crossing takes the pound's `cruise_minutes` plus the boat's `extra_cruise_minutes`, from when the
+  boat enters. One that catches up a slower boat going the same way can't pass. It follows that boat to
+  the end of the pound, and the minutes that it loses count as queueing.
 - While a boat waits for water, the locks above that pound run some down to it, if they have a
   `run_l_per_s` and the pounds can spare it. NOTES.md says just how much.
 - A boat that isn't through by closing is stranded, and the report says where and why.
@@ -93,8 +96,11 @@ Proved, for the simulation of any plan, in litres that the claims work out from 
   begins in the first minute that it's wanted, has the water and isn't blocked.
 - A lock does one thing at a time, for the time that the plan gives. It takes the earliest boat on the
   side that it's set for, and is only turned, with no boat inside, for one on the other side.
-- A boat passes each lock once, and never enters or crosses a pound that's below its minimum. It takes
-  the plan's time to cross one, and then moves on. None is overtaken by one that's going the same way.
+- A boat passes each lock once, and never enters or crosses a pound that's below its minimum. None is
+  overtaken by one that's going the same way.
+- A crossing takes the pound's minutes plus the boat's extra ones, from when it enters, and they count
+  as moving. The boat then moves on, unless a slower one is still ahead of it in that pound, going the
+  same way. While it follows that one, it counts as queueing. With no slow boats, none ever follows.
 - The result has each of the plan's boats exactly once. A boat's minutes of moving, queueing and waiting
   for water add up to the time from its arrival until it finished, or until closing.
 
@@ -118,7 +124,8 @@ The proofs stop at the figures. What the report and the timeline print from them
 including their names, counts and sums, and the words and amount of a reason for stranding. Every line
 is compared with a separate plain model on random days, and the layout with examples and the plans in
 cases/. Reading the plan, refusing a wrong one and the exit codes are tested by examples, and the order
-of boats that arrive together by the model.
+of boats that arrive together by the model. That a plan with no slow boats prints what it did before
+there were any is tested by the older cases.
 
-test/run.sh runs the built program on a large day, with and without a blocked lock, on one that needs
-water run down 100 locks, and on the largest amounts, with and without bywashes.
+test/run.sh runs the built program on a large day, with and without a blocked lock or a slow boat, on
+one that needs water run down 100 locks, and on the largest amounts, with and without bywashes.

@@ -1,6 +1,6 @@
 #!/bin/sh
-# Runs the built program, $PROGRAM, on a large day, on the same in a drought, on one fed only at its
-# summit, on the largest amounts, with a full disk and with a closed pipe.
+# Runs the built program, $PROGRAM, on a large day, on the same in a drought and behind a slow boat,
+# on one fed only at its summit, on the largest amounts, with a full disk and with a closed pipe.
 set -eu
 
 expect_line() {
@@ -41,6 +41,13 @@ sed '2s/"start_depth_m": 1.3/"start_depth_m": 0.1/; 2s/"inflow_l_per_s": 40/"inf
   busy.json | "$PROGRAM" - > out
 expect_line '^Drawn from the top pound: 100\.000 m³$'
 [ "$(grep -cE '^B[0-9]+ +P1 is too shallow to enter, by 890\.000 m³$' out)" = 5000 ]
+expect_balance
+
+# The first boat down needs more than the day to cross the top pound, and none of the others passes it.
+sed '1s/"P0"/&, "cruise_minutes": 1/; s/"B0"/&, "extra_cruise_minutes": 1440/' busy.json |
+  "$PROGRAM" - > out
+expect_line '^B2 +down +00:02 +stranded +- +1 +1437 +0$'
+[ "$(grep -cE '^B[0-9]+ +still crossing P0$' out)" = 5000 ]
 expect_balance
 
 # Only the summit has an inflow, and no pound can spare a lockful, so water is run down the flight.
