@@ -72,7 +72,7 @@ pound ran, and what left by its bywash.
 
 ## What's proved, and what's tested
 
-Proved, for the simulation of any plan, in litres that the claims work out from the plan themselves:
+These rules are proved for any plan that's accepted, from opening until closing.
 
 **The water** (src/water.stet)
 - The water that was there or flowed in equals what's stored, spilled or passed downstream. It adds up
@@ -81,28 +81,30 @@ Proved, for the simulation of any plan, in litres that the claims work out from 
 - No pound falls below its minimum depth, or below its starting depth if that's lower, and none rises
   above its overflow level. Only what won't fit below that level overflows, and all of it goes down the
   pound's bywash if it has one, and is spilled if not.
-- A fill that's tried goes ahead exactly when it leaves its pound at the minimum or more.
+- A fill is held back for water if it would leave its pound below the minimum, and only then.
 
 **The locks and the boats** (src/day.stet, with the rules in src/day_rules.stet)
-- Each fill in the day's list of operations drew one lockful, each emptying that has ended released
-  one, and no lock moved any other water, apart from its runs.
+- Each fill draws one lockful as it starts, and each emptying releases one as it ends. A lock moves no
+  other water, apart from its runs.
 - A lock never fills or empties with a boat inside, other than the one that it's carrying. A boat counts
   as inside until it has entered the water beyond. A lock is blocked just while a lowered boat is held
   in it, and that boat leaves in the first minute that the pound below is deep enough.
-- A boat's waits for water cover just the minutes in which it stood outside a top pound that was too
-  shallow, in or at a blocked lock, or at an empty lock that its pound couldn't fill. Each names that
-  pound, which for a blocked lock is always the one below.
+- A boat counts as waiting for water whenever it's in one of these places, and never otherwise. Time
+  before opening never counts, however short the water is.
+  - Outside a top pound that's too shallow to enter. The wait names that pound.
+  - In or at a blocked lock. The wait names the pound below.
+  - At any other empty lock that the pound above is too low to fill. The wait names that pound.
 - A lock that a boat is waiting at is never idle, unless it's short of water or blocked. So a fill
   begins in the first minute that it's wanted, has the water and isn't blocked.
 - A lock does one thing at a time, for the time that the plan gives. It takes the earliest boat on the
   side that it's set for, and is only turned, with no boat inside, for one on the other side.
-- A boat passes each lock once, and never enters or crosses a pound that's below its minimum. None is
+- No boat skips a lock, passes one twice, or enters or crosses a pound that's below its minimum. None is
   overtaken by one that's going the same way.
 - A crossing takes the pound's minutes plus the boat's extra ones, from when it enters, and they count
   as moving. The boat then moves on, unless a slower one is still ahead of it in that pound, going the
   same way. While it follows that one, it counts as queueing. With no slow boats, none ever follows.
-- The result has each of the plan's boats exactly once. A boat's minutes of moving, queueing and waiting
-  for water add up to the time from its arrival until it finished, or until closing.
+- No boat is lost or counted twice. A boat's minutes of moving, queueing and waiting for water add up to
+  the time from its arrival until it finished, or until closing.
 
 **Running water down** (src/running.stet, and the day's claims)
 - A run never takes a pound below its minimum depth, takes nothing from one that's already below it, and
@@ -110,22 +112,24 @@ Proved, for the simulation of any plan, in litres that the claims work out from 
 - A lock runs water only in a minute when it's neither filling nor emptying, and a boat is waiting for
   water in some pound below it. Running leaves it full or empty as it was.
 - In each minute, each lock runs exactly what the four steps in NOTES.md give, before the inflows.
-- A lock's spells cover just the minutes in which it ran water, and their litres add up to all that it
-  ran. That adjoining minutes make one spell, and each spell's own amount, are only tested.
+- A lock's spells of running cover exactly the minutes in which it ran water, and their litres add up to
+  all that it ran.
 
 **The whole program**
 - Reading the plan from its text, simulating the day, and composing the report and the timeline all end.
   None of them can panic, by an overflow, a bad index or otherwise, whatever the text is. That leaves
   out waiting for input or output, and it doesn't say how much time or memory they take.
-- The two totals of the water balance are equal, and a reason for stranding is found for just the boats
-  that haven't finished.
+- The two totals of the water balance are equal. Every boat that hasn't finished has a reason for being
+  stranded, and no other boat has one.
 
-The proofs stop at the figures. What the report and the timeline print from them is only tested,
-including their names, counts and sums, and the words and amount of a reason for stranding. Every line
-is compared with a separate plain model on random days, and the layout with examples and the plans in
-cases/. Reading the plan, refusing a wrong one and the exit codes are tested by examples, and the order
-of boats that arrive together by the model. That a plan with no slow boats prints what it did before
-there were any is tested by the older cases.
+**Only tested**
+- That the plan is read correctly, that a wrong one is refused, and the exit codes. Examples test these.
+- What the report and the timeline print from the proved figures. That includes their names, counts and
+  sums, and the words and amount of a reason for stranding. Every line is compared with a separate plain
+  model on random days, and the layout with examples and the plans in cases/.
+- That adjoining minutes make one wait or one spell, each spell's own amount, and that boats which
+  arrive together keep the file's order. The model tests these too.
+- That a plan with no slow boats prints what it did before they were added. The older cases test this.
 
 test/run.sh runs the built program on a large day, with and without a blocked lock or a slow boat, on
 one that needs water run down 100 locks, and on the largest amounts, with and without bywashes.
