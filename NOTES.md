@@ -1,11 +1,7 @@
 # Notes
 
 ## Open questions about the spec
-- May a faster boat pass a slow one in a pound? "Slow boats" doesn't say, and none of its cases has one
-  catching another up. Rule 5 forbids it, so the faster boat stays behind, and takes longer to cross
-  than its own minutes.
-- Is the time that it loses there "Queueing"? It's counted so, which leaves "Moving" as the boat's own
-  time in pounds and locks.
+None.
 
 ## Rules that must always hold
 1. No fill leaves a pound below its minimum depth.
@@ -35,7 +31,6 @@
   enters it, until it has recovered.
 - A boat that isn't through by closing is stranded, whatever the reason.
 - A full lock is emptied for a boat below even when it can't then be refilled.
-- Boats are listed in order of arrival, and those that arrive together keep the file's order.
 - The starting depths are those at opening. A boat that comes earlier counts as queueing until then,
   and one that comes after closing is stranded.
 - Queueing includes the time that a lock takes to turn. While a lock stands empty for lack of water,

@@ -50,6 +50,8 @@ last lock is open water. Boats travel the whole flight, `up` or `down`.
 ## How the day runs
 
 - Time goes by whole minutes from opening to closing, and water is counted in whole litres.
+- Boats go, and are listed, in order of arrival. The file's order settles a tie, so a boat that's listed
+  after a slow one with the same arrival and heading stays behind it.
 - A lock takes one boat at a time. The first boat on the side that it's set for goes next. If there's
   none, and a boat waits on the other side, the lock is turned with no boat inside.
 - A fill takes the whole lockful from the pound above as it starts, and waits until that leaves the
@@ -65,6 +67,10 @@ last lock is open water. Boats travel the whole flight, `up` or `down`.
 - While a boat waits for water, the locks above that pound run some down to it, if they have a
   `run_l_per_s` and the pounds can spare it. NOTES.md says just how much.
 - A boat that isn't through by closing is stranded, and the report says where and why.
+
+A stranded boat's amount, as in "by 120.000 m³", is what the pound lacks at closing for one fill, or to
+be entered. It isn't what would get every boat through: three boats at one lock may each be short by
+120 m³, and need 360 m³ between them.
 
 "Water used" adds up every fill, so water that descends three locks counts three times. "Drawn from
 the top pound" is what the day cost the summit, in fills and runs. "Water sent down" gives what each

@@ -1,5 +1,8 @@
 # Reviews
 
+The owner has since settled questions 1 to 6, in the ticket "Stranded boats are given misleading
+reasons". README.md and NOTES.md say what holds today.
+
 ## 2027-01-06, at e311d34
 
 No bug found.
