@@ -5,7 +5,7 @@ part of day
 // Where the water and the boats were during one minute.
 spec data Snapshot { basins: [Basin], voyages: [Voyage], blocked: [Bool] }
 
-spec fn Day.time(self) -> Int { @opens + @water.minutes }
+pub spec fn Day.time(self) -> Int { @opens + @water.minutes }
 spec fn Day.boats(self) -> [Boat] { @voyages.map(voyage => voyage.boat) }
 
 // The day's lists agree with each other. The rules below rest on this.
@@ -330,7 +330,7 @@ pub proof fn blames_the_shallow_pound(day: Day, minute: Size, at: Size, inside: 
 // The rest are what each part of a minute leaves for the next.
 
 // All that's due to end by now has ended.
-spec fn Day.is_caught_up(self) -> Bool {
+pub spec fn Day.is_caught_up(self) -> Bool {
   @under_way.all(work => not (work is some(operation) and operation.until <= @time()))
     and every voyage in @voyages { voyage.is_up_to_date(@time(), @water.basins) }
 }

@@ -5,7 +5,8 @@ import ./clock
 import ./day { Day, times_begun }
 import ./plan { Thousandths }
 import ./running { Spell }
-import ./voyage { Shortage, Voyage, blocks_within, is_short, is_within }
+import ./stranding { Reason, is_true_of, why_stranded }
+import ./voyage { Shortage, is_short }
 import ./water { Basin, starting_litres, supplied }
 
 // Totals are i128s, since a flight may have any number of pounds.
@@ -138,31 +139,26 @@ fn describe_shortage(shortage: Shortage, basins: [Basin]) -> Text {
   "{pound.name} is {cause(shortage, basins)}, {extent}"
 }
 
-// Returns none for a boat that finished.
-fn why_stranded(voyage: Voyage, basins: [Basin], blocked: [Bool]) -> Text? {
-  proved require is_within(voyage.place, basins.size) and blocks_within(blocked, basins.size)
-  claim (result is none) == (voyage.place is :finished(_))
+fn describe_reason(reason: Reason, day: Day) -> Text {
+  proved require any index in 0..day.voyages.size { is_true_of(reason, day, index) }
 
-  if voyage.shortage(basins, blocked) is some(shortage) {
-    return describe_shortage(shortage, basins)
-  }
-
-  match voyage.place {
-    :expected => "arrives after closing"
-    :outside_pound(at) | :cruising(at, _) | :following(at) => {
-      "still crossing {basins[at].stage.pound.name}"
-    }
-    :outside_lock(at) => "still queueing at {basins[at].stage.lock.name}"
-    :in_lock(at, _) | :held_in_lock(at) => "still in {basins[at].stage.lock.name}"
-    :finished(_) => none
+  basins = day.water.basins
+  match reason {
+    :arrives_after_closing => "arrives after closing"
+    :short_at_closing(shortage) => describe_shortage(shortage, basins)
+    :crossing(at) => "still crossing {basins[at].stage.pound.name}"
+    :queueing(at) => "still queueing at {basins[at].stage.lock.name}"
+    :in_lock(at) => "still in {basins[at].stage.lock.name}"
   }
 }
 
 fn stranded(day: Day) -> Text {
+  proved require day.is_caught_up()
+
   var rows = List<List<Text>>()
-  for voyage in day.voyages {
-    if why_stranded(voyage, day.water.basins, day.blocked) is some(why) {
-      rows.push([voyage.boat.name, why])
+  for index, voyage in day.voyages {
+    if why_stranded(day, index) is some(reason) {
+      rows.push([voyage.boat.name, describe_reason(reason, day)])
     }
   }
 
@@ -247,6 +243,8 @@ fn balance(day: Day) -> Text {
 }
 
 pub fn report(day: Day) -> Text {
+  proved require day.is_caught_up()
+
   summary(day)
     + passages(day)
     + water_waits(day)

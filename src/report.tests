@@ -5,7 +5,7 @@ import ./samples { boat, plan_of, stage }
 // Why a boat that comes to go down at 00:10 is stranded.
 fn fate(take top: Stage, closes: Int = 600) -> Text? {
   day = simulate_day(plan_of([top], [boat("Ann", 10, :down)], closes: closes))
-  why_stranded(day.voyages[0], day.water.basins, day.blocked)
+  describe_reason(try why_stranded(day, 0), day)
 }
 
 expect cubic_metres(0) == "0.000"
@@ -38,7 +38,7 @@ fn fate_below(take low: Stage, closes: Int) -> Text? {
   day = simulate_day(
     plan_of([stage("Top", starts: :full), low], [boat("Ann", 0, :down)], 0, closes)
   )
-  why_stranded(day.voyages[0], day.water.basins, day.blocked)
+  describe_reason(try why_stranded(day, 0), day)
 }
 
 test "a boat that's stranded lower down is told that pound or lock, and not the top one" {

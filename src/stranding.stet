@@ -1,0 +1,45 @@
+// Why a boat that isn't through by closing is stranded. The report puts the reason into words.
+
+import ./day { Day }
+import ./voyage { Shortage, holds_up }
+
+pub type Reason =
+  | arrives_after_closing
+  | short_at_closing(Shortage)
+  | crossing(at: Size)
+  | queueing(at: Size)
+  | in_lock(at: Size)
+
+// What each reason tells the reader about a boat, on a day that has closed.
+pub spec fn is_true_of(reason: Reason, day: Day, index: Int) -> Bool {
+  voyage = day.voyages.get(index) else return false
+  match reason {
+    :arrives_after_closing => voyage.boat.arrives.minute > day.time()
+    :short_at_closing(shortage) => holds_up(shortage, voyage.place, day.water.basins, day.blocked)
+    :crossing(at) => voyage.place is :cruising(pound, _) | :following(pound) and pound == at
+    :queueing(at) => voyage.place == :outside_lock(at)
+    :in_lock(at) => voyage.place is :in_lock(lock, _) and lock == at
+  }
+}
+
+// Returns none for a boat that finished.
+pub fn why_stranded(day: Day, index: Size) -> Reason? {
+  proved require day.is_caught_up() and index < day.voyages.size
+  claim (result is none) == (day.voyages[index].place is :finished(_))
+  claim if result is some(reason) { is_true_of(reason, day, index) }
+
+  voyage = day.voyages[index]
+  whereabouts: Reason = match voyage.place {
+    :expected => :arrives_after_closing
+    :outside_pound(at) | :cruising(at, _) | :following(at) => :crossing(at)
+    :outside_lock(at) => :queueing(at)
+    :in_lock(at, _) | :held_in_lock(at) => :in_lock(at)
+    :finished(_) => return none
+  }
+
+  if voyage.shortage(day.water.basins, day.blocked) is some(shortage) {
+    return :short_at_closing(shortage)
+  }
+
+  whereabouts
+}
