@@ -160,3 +160,7 @@ test "extra minutes that are out of range or not whole are a mistake in the plan
     }
   })
 }
+
+test "no pound is blamed for a boat that arrives at closing" with scenarios {
+  expect_case("arrives-at-closing")
+}
