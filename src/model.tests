@@ -350,6 +350,20 @@ pub fn slow_plan(seed: u64) -> Plan {
   day_plan
 }
 
+// The same day, closed at one of these minutes if any is after opening.
+fn closed_at_one_of(minutes: [Int], day_plan: Plan, seed: u64) -> Plan {
+  var rng = random.new(seed ^ 3)
+  choices = minutes.filter(minute => minute > day_plan.opens.minute)
+  minute = rng.choice(choices) else return day_plan
+  Plan { ..day_plan, closes: ClockTime { minute } }
+}
+
+// A day that closes just as a boat arrives.
+pub fn late_boat_plan(seed: u64) -> Plan {
+  day_plan = slow_plan(seed)
+  closed_at_one_of(day_plan.boats.map(boat => Int(boat.arrives.minute)), day_plan, seed)
+}
+
 pub fn modelled(plan: Plan) -> Model {
   var model = Model.new(plan)
   model.run()

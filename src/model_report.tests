@@ -3,8 +3,8 @@
 
 import ./day { simulate_day }
 import ./model {
-  Leg, Model, ModelBoat, drought_plan, litres, modelled, random_plan, sending_plan, slow_plan,
-  uneven_plan,
+  Leg, Model, ModelBoat, drought_plan, late_boat_plan, litres, modelled, random_plan, sending_plan,
+  slow_plan, uneven_plan,
 }
 import ./report { report, timeline }
 
@@ -77,6 +77,8 @@ fn water_waits(model: Model) -> List<Text> {
 
 fn at_closing(model: Model, boat: ModelBoat) -> Text {
   (flight, closes) = (model.plan.flight, model.plan.closes.minute)
+  if boat.boat.arrives.minute == closes { return "arrives at closing" }
+
   if boat.free_at > closes or boat.is_crossing() {
     return match boat.leg {
       none => "arrives after closing"
@@ -213,6 +215,7 @@ test "the report and the timeline say just what the model does" (seed: u64) {
       drought_plan(seed),
       sending_plan(seed),
       slow_plan(seed),
+      late_boat_plan(seed),
     )
   )
   day = simulate_day(model.plan)

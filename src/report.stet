@@ -145,6 +145,7 @@ fn describe_reason(reason: Reason, day: Day) -> Text {
   basins = day.water.basins
   match reason {
     :arrives_after_closing => "arrives after closing"
+    :arrives_at_closing => "arrives at closing"
     :short_at_closing(shortage) => describe_shortage(shortage, basins)
     :crossing(at) => "still crossing {basins[at].stage.pound.name}"
     :queueing(at) => "still queueing at {basins[at].stage.lock.name}"

@@ -5,6 +5,7 @@ import ./voyage { Shortage, holds_up }
 
 pub type Reason =
   | arrives_after_closing
+  | arrives_at_closing
   | short_at_closing(Shortage)
   | crossing(at: Size)
   | queueing(at: Size)
@@ -15,6 +16,7 @@ pub spec fn is_true_of(reason: Reason, day: Day, index: Int) -> Bool {
   voyage = day.voyages.get(index) else return false
   match reason {
     :arrives_after_closing => voyage.boat.arrives.minute > day.time()
+    :arrives_at_closing => voyage.boat.arrives.minute == day.time()
     :short_at_closing(shortage) => holds_up(shortage, voyage.place, day.water.basins, day.blocked)
     :crossing(at) => voyage.place is :cruising(pound, _) | :following(pound) and pound == at
     :queueing(at) => voyage.place == :outside_lock(at)
@@ -27,6 +29,11 @@ pub fn why_stranded(day: Day, index: Size) -> Reason? {
   proved require day.is_caught_up() and index < day.voyages.size
   claim (result is none) == (day.voyages[index].place is :finished(_))
   claim if result is some(reason) { is_true_of(reason, day, index) }
+
+  // A boat that came too late is told so, and nothing else is blamed for it.
+  claim if result is some(reason) and day.voyages[index].boat.arrives.minute >= day.time() {
+    reason is :arrives_at_closing | :arrives_after_closing
+  }
 
   voyage = day.voyages[index]
   whereabouts: Reason = match voyage.place {
