@@ -68,6 +68,14 @@ last lock is open water. Boats travel the whole flight, `up` or `down`.
   `run_l_per_s` and the pounds can spare it. NOTES.md says just how much.
 - A boat that isn't through by closing is stranded, and the report says where and why.
 
+A stranded boat is given the first of these reasons that fits.
+
+| The boat | Its reason |
+|-|-|
+| arrives at closing, or later | "arrives at closing", or "arrives after closing" |
+| is short of water at closing | "Summit is too low to fill Top Lock" or "Summit is too shallow to enter", and by how much |
+| is anywhere else | "still crossing Summit", "still queueing at Top Lock" or "still in Top Lock" |
+
 A stranded boat's amount, as in "by 120.000 m³", is what the pound lacks at closing for one fill, or to
 be entered. It isn't what would get every boat through: three boats at one lock may each be short by
 120 m³, and need 360 m³ between them.

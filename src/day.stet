@@ -60,7 +60,7 @@ pub type Day {
   }
   claim @no_water_is_run_in_vain()
 
-fn Day.now(self) -> Int { @opens + @water.minutes }
+pub fn Day.now(self) -> Int { @opens + @water.minutes }
 
 // The first boat that's waiting on each side of a lock.
 data Waiting { above: Size? = none, below: Size? = none }

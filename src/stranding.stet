@@ -44,6 +44,8 @@ pub fn why_stranded(day: Day, index: Size) -> Reason? {
     :finished(_) => return none
   }
 
+  if voyage.boat.arrives.minute == day.now() { return :arrives_at_closing }
+
   if voyage.shortage(day.water.basins, day.blocked) is some(shortage) {
     return :short_at_closing(shortage)
   }
