@@ -164,3 +164,9 @@ test "extra minutes that are out of range or not whole are a mistake in the plan
 test "no pound is blamed for a boat that arrives at closing" with scenarios {
   expect_case("arrives-at-closing")
 }
+
+test "a boat that waited for water until closing is told that wait's pound" with scenarios {
+  expect_case(
+    each("until-closing-for-a-fill", "until-closing-to-enter", "until-closing-at-blocked-lock")
+  )
+}
