@@ -364,6 +364,19 @@ pub fn late_boat_plan(seed: u64) -> Plan {
   closed_at_one_of(day_plan.boats.map(boat => Int(boat.arrives.minute)), day_plan, seed)
 }
 
+// A day that closes just as some boat's wait for water ends.
+pub fn late_water_plan(seed: u64) -> Plan {
+  day_plan = slow_plan(seed)
+  var ends = List<Int>()
+  for boat in modelled(day_plan).boats {
+    for at, (minute, leg) in boat.waits {
+      if boat.waits.get(at + 1) != (minute + 1, leg) { ends.push_unique(minute + 1) }
+    }
+  }
+
+  closed_at_one_of(ends, day_plan, seed)
+}
+
 pub fn modelled(plan: Plan) -> Model {
   var model = Model.new(plan)
   model.run()

@@ -3,8 +3,8 @@
 
 import ./day { simulate_day }
 import ./model {
-  Leg, Model, ModelBoat, drought_plan, late_boat_plan, litres, modelled, random_plan, sending_plan,
-  slow_plan, uneven_plan,
+  Leg, Model, ModelBoat, drought_plan, late_boat_plan, late_water_plan, litres, modelled,
+  random_plan, sending_plan, slow_plan, uneven_plan,
 }
 import ./report { report, timeline }
 
@@ -109,9 +109,20 @@ fn at_closing(model: Model, boat: ModelBoat) -> Text {
   }
 }
 
+fn reason(model: Model, boat: ModelBoat) -> Text {
+  (flight, state) = (model.plan.flight, at_closing(model, boat))
+  (minute, leg) = boat.waits.last() else return state
+  if minute + 1 < model.plan.closes.minute or not state.starts_with("still ") { return state }
+
+  match leg {
+    :pound(at) => "{flight[at].pound.name} was too shallow to enter until closing"
+    :lock(at) => "{flight[at].pound.name} was too low to fill {flight[at].lock.name} until closing"
+  }
+}
+
 fn stranded(model: Model) -> List<Text> {
   boats = model.boats.filter(boat => boat.finished is none)
-  table_of("Stranded", "Boat At closing", boats.map(b => "{b.boat.name} {at_closing(model, b)}"))
+  table_of("Stranded", "Boat At closing", boats.map(b => "{b.boat.name} {reason(model, b)}"))
 }
 
 fn locks(model: Model) -> List<Text> {
@@ -216,6 +227,7 @@ test "the report and the timeline say just what the model does" (seed: u64) {
       sending_plan(seed),
       slow_plan(seed),
       late_boat_plan(seed),
+      late_water_plan(seed),
     )
   )
   day = simulate_day(model.plan)

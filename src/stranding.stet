@@ -1,12 +1,13 @@
 // Why a boat that isn't through by closing is stranded. The report puts the reason into words.
 
 import ./day { Day }
-import ./voyage { Shortage, holds_up }
+import ./voyage { Shortage, holds_up, is_blamed }
 
 pub type Reason =
   | arrives_after_closing
   | arrives_at_closing
   | short_at_closing(Shortage)
+  | short_until_closing(Shortage)  // The water came, but only as the flight closed.
   | crossing(at: Size)
   | queueing(at: Size)
   | in_lock(at: Size)
@@ -18,6 +19,7 @@ pub spec fn is_true_of(reason: Reason, day: Day, index: Int) -> Bool {
     :arrives_after_closing => voyage.boat.arrives.minute > day.time()
     :arrives_at_closing => voyage.boat.arrives.minute == day.time()
     :short_at_closing(shortage) => holds_up(shortage, voyage.place, day.water.basins, day.blocked)
+    :short_until_closing(shortage) => is_blamed(voyage.delays, shortage, day.time() - 1)
     :crossing(at) => voyage.place is :cruising(pound, _) | :following(pound) and pound == at
     :queueing(at) => voyage.place == :outside_lock(at)
     :in_lock(at) => voyage.place is :in_lock(lock, _) and lock == at
@@ -33,6 +35,22 @@ pub fn why_stranded(day: Day, index: Size) -> Reason? {
   // A boat that came too late is told so, and nothing else is blamed for it.
   claim if result is some(reason) and day.voyages[index].boat.arrives.minute >= day.time() {
     reason is :arrives_at_closing | :arrives_after_closing
+  }
+
+  // Any other is told of the shortage that holds it up at closing, or else of the one that held it
+  // up in the last minute.
+  claim if result is some(reason) and day.voyages[index].boat.arrives.minute < day.time() {
+    every shortage: Shortage {
+      if holds_up(shortage, day.voyages[index].place, day.water.basins, day.blocked) {
+        reason == :short_at_closing(shortage)
+      }
+    }
+  }
+
+  claim every shortage: Shortage {
+    if result is some(reason) and is_blamed(day.voyages[index].delays, shortage, day.time() - 1) {
+      reason is :short_at_closing(_) or reason == :short_until_closing(shortage)
+    }
   }
 
   voyage = day.voyages[index]
