@@ -23,7 +23,8 @@ None.
     level.
 12. Water is run through a lock only while it's neither filling nor emptying, and a boat is waiting for
     water in some pound below it.
-13. A boat that arrives at or after closing is never given a pound's shortage as its reason.
+13. A stranded boat that waited for water until closing is always given a pound's shortage as its
+    reason. One that arrives at or after closing never is.
 
 ## Other rules
 - What overflows a pound with a bywash goes at once into the next pound, which may overflow in turn, or

@@ -327,6 +327,27 @@ pub proof fn blames_the_shallow_pound(day: Day, minute: Size, at: Size, inside: 
   }
 }
 
+// None of a boat's waits goes on beyond now, and one that ends now names the only shortage that
+// held it up in the last minute.
+pub proof fn waits_end_by_now(day: Day, index: Size) {
+  require index < day.voyages.size
+
+  spec delays = day.voyages[index].delays
+  claim every shortage: Shortage { not is_blamed(delays, shortage, day.time()) }
+  claim every delay in delays {
+    every shortage: Shortage {
+      if delay.until == day.time() and is_blamed(delays, shortage, day.time() - 1) {
+        shortage == delay.shortage
+      }
+    }
+  }
+
+  spec last = day.past.size - 1
+  prove every shortage: Shortage {
+    is_blamed(delays, shortage, day.opens + last) == was_held_up(day.past, last, index, shortage)
+  }
+}
+
 // The rest are what each part of a minute leaves for the next.
 
 // All that's due to end by now has ended.

@@ -54,6 +54,17 @@ test "a boat that's stranded lower down is told that pound or lock, and not the 
     == "Low Pound is too low to fill Low Lock, by 30.000 m³"
 }
 
+test "a wait that has ended is the reason only if it lasted until closing" {
+  // The lower pound gains 6 m³ a minute. It floats Ann after 15, and can fill its lock after 32.
+  low = stage("Low", depth: 0.81, inflow: 100)
+  expect fate_below(low, 31) == "Low Pound is too low to fill Low Lock, by 4.000 m³"
+  expect fate_below(low, 32) == "Low Pound was too low to fill Low Lock until closing"
+  expect fate_below(low, 33) == "still queueing at Low Lock"
+
+  // Her wait to enter lasts until closing, but she's then short of water at the next lock.
+  expect fate_below(low, 15) == "Low Pound is too low to fill Low Lock, by 100.000 m³"
+}
+
 test "a boat that's lowered just at closing blocks the lock for the one behind" {
   flight = [stage("Top", starts: :full), stage("Low", depth: 0.85)]
   day = simulate_day(plan_of(flight, [boat("Ann", 0, :down), boat("Bob", 0, :down)], closes: 10))

@@ -1,6 +1,6 @@
 // Why a boat that isn't through by closing is stranded. The report puts the reason into words.
 
-import ./day { Day }
+import ./day { Day, waits_end_by_now }
 import ./voyage { Shortage, holds_up, is_blamed }
 
 pub type Reason =
@@ -66,6 +66,11 @@ pub fn why_stranded(day: Day, index: Size) -> Reason? {
 
   if voyage.shortage(day.water.basins, day.blocked) is some(shortage) {
     return :short_at_closing(shortage)
+  }
+
+  proof waits_end_by_now(day, index)
+  if voyage.delays.last_where(delay => delay.until == day.now()) is some(delay) {
+    return :short_until_closing(delay.shortage)
   }
 
   whereabouts
