@@ -170,3 +170,7 @@ test "a boat that waited for water until closing is told that wait's pound" with
     each("until-closing-for-a-fill", "until-closing-to-enter", "until-closing-at-blocked-lock")
   )
 }
+
+test "a boat that's following at closing is told which slow boat it's behind" with scenarios {
+  expect_case(each("behind-a-slow-boat", "behind-several-slow-boats"))
+}

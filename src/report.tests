@@ -118,7 +118,7 @@ test "a boat that's behind a slow one at closing is still crossing that pound" {
     Stranded
     Boat  At closing
     Slow  still crossing Low Pound
-    Ann   still crossing Low Pound
+    Ann   still crossing Low Pound, behind Slow
 
     """
 }

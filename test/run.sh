@@ -47,7 +47,8 @@ expect_balance
 sed '1s/"P0"/&, "cruise_minutes": 1/; s/"B0"/&, "extra_cruise_minutes": 1440/' busy.json |
   "$PROGRAM" - > out
 expect_line '^B2 +down +00:02 +stranded +- +1 +1437 +0$'
-[ "$(grep -cE '^B[0-9]+ +still crossing P0$' out)" = 5000 ]
+expect_line '^B0 +still crossing P0$'
+[ "$(grep -cE '^B[0-9]+ +still crossing P0, behind B0$' out)" = 4999 ]
 expect_balance
 
 # Only the summit has an inflow, and no pound can spare a lockful, so water is run down the flight.
