@@ -222,7 +222,7 @@ spec fn only_slower_boats_are_followed(voyages: [Voyage]) -> Bool {
   }
 }
 
-spec fn is_cruising(voyage: Voyage, at: Int, heading: Heading) -> Bool {
+pub spec fn is_cruising(voyage: Voyage, at: Int, heading: Heading) -> Bool {
   voyage.place is :cruising(pound, _) and pound == at and voyage.boat.heading == heading
 }
 

@@ -377,6 +377,17 @@ pub fn late_water_plan(seed: u64) -> Plan {
   closed_at_one_of(ends, day_plan, seed)
 }
 
+// A day that closes on several slow boats in a pound. Their round figures make ties common.
+pub fn convoy_plan(seed: u64) -> Plan {
+  var rng = random.new(seed ^ 4), day_plan = slow_plan(seed)
+  for edit stage in day_plan.flight { stage.pound.cruise_minutes = 5 * rng.below(3) }
+  for edit boat in day_plan.boats {
+    boat.extra_cruise_minutes = [0, 0, 5, 40, 45, 60][rng.below(6)]
+  }
+
+  Plan { ..day_plan, closes: ClockTime { minute: 40 + 5 * rng.below(16) } }
+}
+
 pub fn modelled(plan: Plan) -> Model {
   var model = Model.new(plan)
   model.run()

@@ -3,8 +3,8 @@
 
 import ./day { simulate_day }
 import ./model {
-  Leg, Model, ModelBoat, drought_plan, late_boat_plan, late_water_plan, litres, modelled,
-  random_plan, sending_plan, slow_plan, uneven_plan,
+  Leg, Model, ModelBoat, convoy_plan, drought_plan, late_boat_plan, late_water_plan, litres,
+  modelled, random_plan, sending_plan, slow_plan, uneven_plan,
 }
 import ./report { report, timeline }
 
@@ -75,6 +75,15 @@ fn water_waits(model: Model) -> List<Text> {
   table_of("Waits for water", "Boat Pound Cause From Until Minutes", rows)
 }
 
+fn behind(model: Model, boat: ModelBoat, at: Int) -> Text {
+  if boat.free_at > model.plan.closes.minute { return "" }
+
+  in_pound = model.stages[at].crossing.map(index => model.boats[index])
+  same_way = in_pound.filter(other => other.boat.heading == boat.boat.heading)
+  position = same_way.find(boat) else panic("it's in the pound")
+  ", behind {same_way[..position].sorted_by(other => -other.free_at)[0].boat.name}"
+}
+
 fn at_closing(model: Model, boat: ModelBoat) -> Text {
   (flight, closes) = (model.plan.flight, model.plan.closes.minute)
   if boat.boat.arrives.minute == closes { return "arrives at closing" }
@@ -82,7 +91,7 @@ fn at_closing(model: Model, boat: ModelBoat) -> Text {
   if boat.free_at > closes or boat.is_crossing() {
     return match boat.leg {
       none => "arrives after closing"
-      some(:pound(at)) => "still crossing {flight[at].pound.name}"
+      some(:pound(at)) => "still crossing {flight[at].pound.name}{behind(model, boat, at)}"
       some(:lock(at)) => "still in {flight[at].lock.name}"
     }
   }
@@ -228,6 +237,7 @@ test "the report and the timeline say just what the model does" (seed: u64) {
       slow_plan(seed),
       late_boat_plan(seed),
       late_water_plan(seed),
+      convoy_plan(seed),
     )
   )
   day = simulate_day(model.plan)

@@ -151,6 +151,9 @@ fn describe_reason(reason: Reason, day: Day) -> Text {
       "{basins[shortage.at].stage.pound.name} was {cause(shortage, basins)} until closing"
     }
     :crossing(at) => "still crossing {basins[at].stage.pound.name}"
+    :behind(at, leader) => {
+      "still crossing {basins[at].stage.pound.name}, behind {day.voyages[leader].boat.name}"
+    }
     :queueing(at) => "still queueing at {basins[at].stage.lock.name}"
     :in_lock(at) => "still in {basins[at].stage.lock.name}"
   }

@@ -1,7 +1,8 @@
 // Why a boat that isn't through by closing is stranded. The report puts the reason into words.
 
-import ./day { Day, waits_end_by_now }
-import ./voyage { Shortage, holds_up, is_blamed }
+import ./day { Day, is_cruising, waits_end_by_now }
+import ./plan { Heading }
+import ./voyage { Shortage, Voyage, due, holds_up, is_blamed }
 
 pub type Reason =
   | arrives_after_closing
@@ -9,6 +10,7 @@ pub type Reason =
   | short_at_closing(Shortage)
   | short_until_closing(Shortage)  // The water came, but only as the flight closed.
   | crossing(at: Size)
+  | behind(at: Size, leader: Size)  // The leader is a position in the day's voyages.
   | queueing(at: Size)
   | in_lock(at: Size)
 
@@ -20,10 +22,26 @@ pub spec fn is_true_of(reason: Reason, day: Day, index: Int) -> Bool {
     :arrives_at_closing => voyage.boat.arrives.minute == day.time()
     :short_at_closing(shortage) => holds_up(shortage, voyage.place, day.water.basins, day.blocked)
     :short_until_closing(shortage) => is_blamed(voyage.delays, shortage, day.time() - 1)
-    :crossing(at) => voyage.place is :cruising(pound, _) | :following(pound) and pound == at
+    :crossing(at) => voyage.place is :cruising(pound, until) and pound == at and until > day.time()
+    :behind(at, leader) => voyage.place == :following(at)
+      and is_last_out(day.voyages, index, at, voyage.boat.heading, leader)
+      and day.voyages[leader].boat.extra_cruise_minutes > voyage.boat.extra_cruise_minutes
     :queueing(at) => voyage.place == :outside_lock(at)
     :in_lock(at) => voyage.place is :in_lock(lock, _) and lock == at
   }
+}
+
+// Take those of the first `count` boats that are cruising this way in the pound. The leader is the
+// one whose own minutes run out last, or the furthest ahead if they tie.
+spec fn is_last_out(voyages: [Voyage], count: Int, at: Int, heading: Heading, leader: Int) -> Bool {
+  0 <= leader < count <= voyages.size
+    and is_cruising(voyages[leader], at, heading)
+    and every other in 0..count {
+      margin = due(voyages[leader].place) - due(voyages[other].place)
+      if is_cruising(voyages[other], at, heading) {
+        margin > 0 or (margin == 0 and leader <= other)
+      }
+    }
 }
 
 // Returns none for a boat that finished.
