@@ -25,6 +25,8 @@ None.
     water in some pound below it.
 13. A stranded boat that waited for water until closing is always given a pound's shortage as its
     reason. One that arrives at or after closing never is.
+14. A boat is only said to be behind a slower one that's ahead of it in the same pound, going the same
+    way.
 
 ## Other rules
 - What overflows a pound with a bywash goes at once into the next pound, which may overflow in turn, or

@@ -75,7 +75,11 @@ A stranded boat is given the first of these reasons that fits.
 | arrives at closing, or later | "arrives at closing", or "arrives after closing" |
 | is short of water at closing | "Summit is too low to fill Top Lock" or "Summit is too shallow to enter", and by how much |
 | waited for water until closing | "Summit was too low to fill Top Lock until closing" or "Summit was too shallow to enter until closing" |
+| has had its own minutes in a pound, and is following a slower boat | "still crossing Summit, behind Dredger" |
 | is anywhere else | "still crossing Summit", "still queueing at Top Lock" or "still in Top Lock" |
+
+A follower is said to be behind whichever boat ahead of it in that pound, going its way, has its own
+crossing minutes run out last. If they tie, it's the one furthest ahead.
 
 A stranded boat's amount, as in "by 120.000 m³", is what the pound lacks at closing for one fill, or to
 be entered. It isn't what would get every boat through: three boats at one lock may each be short by

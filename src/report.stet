@@ -5,7 +5,7 @@ import ./clock
 import ./day { Day, times_begun }
 import ./plan { Thousandths }
 import ./running { Spell }
-import ./stranding { Reason, is_true_of, why_stranded }
+import ./stranding { Reason, find_leaders, is_true_of, why_stranded }
 import ./voyage { Shortage, is_short }
 import ./water { Basin, starting_litres, supplied }
 
@@ -163,9 +163,9 @@ fn stranded(day: Day) -> Text {
   proved require day.is_caught_up()
 
   var rows = List<List<Text>>()
-  for index, voyage in day.voyages {
-    if why_stranded(day, index) is some(reason) {
-      rows.push([voyage.boat.name, describe_reason(reason, day)])
+  for index, leader in find_leaders(day) {
+    if why_stranded(day, index, leader) is some(reason) {
+      rows.push([day.voyages[index].boat.name, describe_reason(reason, day)])
     }
   }
 

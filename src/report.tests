@@ -5,7 +5,7 @@ import ./samples { boat, plan_of, stage }
 // Why a boat that comes to go down at 00:10 is stranded.
 fn fate(take top: Stage, closes: Int = 600) -> Text? {
   day = simulate_day(plan_of([top], [boat("Ann", 10, :down)], closes: closes))
-  describe_reason(try why_stranded(day, 0), day)
+  describe_reason(try why_stranded(day, 0, none), day)
 }
 
 expect cubic_metres(0) == "0.000"
@@ -38,7 +38,7 @@ fn fate_below(take low: Stage, closes: Int) -> Text? {
   day = simulate_day(
     plan_of([stage("Top", starts: :full), low], [boat("Ann", 0, :down)], 0, closes)
   )
-  describe_reason(try why_stranded(day, 0), day)
+  describe_reason(try why_stranded(day, 0, none), day)
 }
 
 test "a boat that's stranded lower down is told that pound or lock, and not the top one" {
@@ -119,6 +119,21 @@ test "a boat that's behind a slow one at closing is still crossing that pound" {
     Boat  At closing
     Slow  still crossing Low Pound
     Ann   still crossing Low Pound, behind Slow
+
+    """
+}
+
+test "a wait until closing, or an arrival then, comes before the slow boat ahead" {
+  // The pound floats them after 5 minutes, and only Slow needs any time to cross it.
+  boats = [boat("Slow", 0, :down, extra: 30), boat("Ann", 0, :down), boat("Bob", 5, :down)]
+  flight = [stage("Top", depth: 0.97, inflow: 100)]
+  expect stranded(simulate_day(plan_of(flight, boats, closes: 5))) == """
+
+    Stranded
+    Boat  At closing
+    Slow  Top Pound was too shallow to enter until closing
+    Ann   Top Pound was too shallow to enter until closing
+    Bob   arrives at closing
 
     """
 }

@@ -44,9 +44,54 @@ spec fn is_last_out(voyages: [Voyage], count: Int, at: Int, heading: Heading, le
     }
 }
 
+// This is the boat's leader, if it's following one.
+spec fn has_leader(voyages: [Voyage], index: Int, leader: Size?) -> Bool {
+  voyage = voyages.get(index) else return false
+  :following(at) = voyage.place else return true
+  leader is some(ahead) and is_last_out(voyages, index, at, voyage.boat.heading, ahead)
+}
+
+data Leader { index: Size, until: Int }
+
+// The slow boat that each boat is following, if any. The boats are in order of arrival, so the
+// ones that are ahead of each come before it.
+pub fn find_leaders(day: Day) -> List<Size?> {
+  claim result.size == day.voyages.size
+  claim every index, leader in result { has_leader(day.voyages, index, leader) }
+
+  voyages = day.voyages
+  var leaders = List<Size?>.filled(voyages.size, none), last_out = Map<(Size, Heading), Leader>()
+  for index, voyage in voyages {
+    invariant leaders.size == voyages.size
+      and every earlier in 0..index { has_leader(voyages, earlier, leaders[earlier]) }
+
+    invariant every (at, heading), leader in last_out {
+      is_last_out(voyages, index, at, heading, leader.index)
+        and leader.until == due(voyages[leader.index].place)
+    }
+
+    invariant every earlier in 0..index {
+      if voyages[earlier].place is :cruising(at, _) {
+        last_out.has((at, voyages[earlier].boat.heading))
+      }
+    }
+
+    match voyage.place {
+      :cruising(at, until) => {
+        edit leader = last_out.get_or_insert((at, voyage.boat.heading), Leader { index, until })
+        if until > leader.until { leader = Leader { index, until } }
+      }
+      :following(at) => leaders[index] = last_out.get((at, voyage.boat.heading))?.index
+      else => {}
+    }
+  }
+
+  leaders
+}
+
 // Returns none for a boat that finished.
-pub fn why_stranded(day: Day, index: Size) -> Reason? {
-  proved require day.is_caught_up() and index < day.voyages.size
+pub fn why_stranded(day: Day, index: Size, leader: Size?) -> Reason? {
+  proved require day.is_caught_up() and has_leader(day.voyages, index, leader)
   claim (result is none) == (day.voyages[index].place is :finished(_))
   claim if result is some(reason) { is_true_of(reason, day, index) }
 
@@ -74,7 +119,8 @@ pub fn why_stranded(day: Day, index: Size) -> Reason? {
   voyage = day.voyages[index]
   whereabouts: Reason = match voyage.place {
     :expected => :arrives_after_closing
-    :outside_pound(at) | :cruising(at, _) | :following(at) => :crossing(at)
+    :outside_pound(at) | :cruising(at, _) => :crossing(at)
+    :following(at) => :behind(at, leader else panic("a boat that's following has a leader"))
     :outside_lock(at) => :queueing(at)
     :in_lock(at, _) | :held_in_lock(at) => :in_lock(at)
     :finished(_) => return none
