@@ -174,3 +174,15 @@ test "a boat that waited for water until closing is told that wait's pound" with
 test "a boat that's following at closing is told which slow boat it's behind" with scenarios {
   expect_case(each("behind-a-slow-boat", "behind-several-slow-boats"))
 }
+
+// Runs a day that has a boat of this name.
+fn run_with_boat(name: Str) -> CommandResult {
+  run_command("--timeline -", input: case_file("behind-a-slow-boat.json").replace("Swift", name))
+}
+
+test "a name that's only the blank Braille pattern is a mistake in the plan" with scenarios {
+  with_tool(() => {
+    expect run_with_boat(`\u2800`)
+      == CommandResult { exit_code: 1, stderr: "lockflight: \"boats[1].name\": can't be blank\n" }
+  })
+}

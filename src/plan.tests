@@ -94,6 +94,7 @@ test "nor can names that the report would show alike" {
   (upper, lower) = each(
     ("Mill", "Mill "),
     ("Mill Pound", "Mill\u{a0}Pound"),
+    ("Mill Pound", "Mill\u{2800}Pound"),
     ("Caf\u{e9}", "Cafe\u{301}"),
     ("Mill", "Mi\u{200b}ll"),
   )
