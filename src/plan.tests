@@ -110,7 +110,7 @@ const glyphs: List<(Text, List<Text>)> = [
   ("e", ["e"]),
   ("E", ["E"]),
   ("é", ["\u{e9}", "e\u{301}", "e\u{34f}\u{301}"]),
-  (" ", [" ", "\u{a0}", "\u{2009}", "\u{3000}"]),
+  (" ", [" ", "\u{a0}", "\u{2009}", "\u{2800}", "\u{3000}"]),
   ("", ["\u{ad}", "\u{200b}", "\u{2060}", "\u{fe0f}", "\u{feff}"]),
 ]
 
