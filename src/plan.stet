@@ -7,8 +7,11 @@ import json { Json }
 import unicode
 import ./clock { ClockTime, minutes_per_day }
 
+// Unicode counts the blank Braille pattern as a symbol, but a reader sees a space.
+fn shows_as_space(c: Char) -> Bool { c.is_space() or c == '\u{2800}' }
+
 pub type Name = Text
-  where it.chars.any(c => not c.is_space() and not unicode.is_default_ignorable(c)),
+  where it.chars.any(c => not shows_as_space(c) and not unicode.is_default_ignorable(c)),
     "can't be blank",
     not it.chars.any(c => c.is_unsafe_to_print()), "can't have control characters"
 
@@ -86,7 +89,9 @@ pub data RepeatedName { kind: Text, name: Text }
 fn appearance(name: Str) -> Text {
   var visible = ""
   for c in name.chars {
-    if not unicode.is_default_ignorable(c) { visible.push_char(c) }
+    if unicode.is_default_ignorable(c) { continue }
+
+    visible.push_char(if shows_as_space(c) { ' ' } else { c })
   }
 
   unicode.nfc(unicode.words(visible).join(" "))
