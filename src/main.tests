@@ -186,3 +186,13 @@ test "a name that's only the blank Braille pattern is a mistake in the plan" wit
       == CommandResult { exit_code: 1, stderr: "lockflight: \"boats[1].name\": can't be blank\n" }
   })
 }
+
+test "a boat that's named like a turn of the lock is a mistake in the plan" with scenarios {
+  name = each("(no boat)", " (no  boat) ", `(no\u2800boat)`, `(no bo\u200bat)`)
+  with_tool(() => {
+    expect run_with_boat(name) == CommandResult {
+      exit_code: 1,
+      stderr: "lockflight: \"boats[1].name\": can't be \"(no boat)\", which marks a turn of a lock\n",
+    }
+  })
+}
