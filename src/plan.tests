@@ -151,3 +151,31 @@ test "two names are accepted just when a reader can see them and tell them apart
     }
   }
 }
+
+// One way to type what a reader sees, with invisible characters here and there.
+fn random_spelling(edit rng: random.Rng, seen: Str) -> Text {
+  spellings = Map.of_pairs(glyphs)
+  var typed = ""
+  for c in seen.chars {
+    for glyph in List.filled(rng.below(2), Text("")) + ["{c}"] {
+      typed += if spellings.get(glyph) is some(ways) { ways[rng.below(ways.size)] } else { glyph }
+    }
+  }
+
+  typed
+}
+
+test "a name is refused just when it's a boat's, and looks like a turn of a lock" (seed: u64) {
+  var rng = random.new(seed)
+  words = each(["(no", "boat)"], ["(No", "boat)"], ["no", "boat"], ["(no", "boat)s"])
+  seen =
+    " ".repeat(rng.below(2)) + words.join(" ".repeat(1 + rng.below(2))) + " ".repeat(rng.below(2))
+  for kind in ["pounds", "locks", "boats"] {
+    text = with_names(kind, "First", random_spelling(edit rng, seen))
+    if kind == "boats" and words == ["(no", "boat)"] {
+      expect parse(text) fails json.Error { .. }
+    } else {
+      expect parse(text) succeeds
+    }
+  }
+}
