@@ -57,6 +57,7 @@ None.
   characters or how an accent was typed. Capitals count as a difference. A name with nothing visible is
   refused as blank. A Latin letter and a Cyrillic one that looks like it count as different. The blank
   Braille pattern, U+2800, counts as a space.
+- A boat's name is refused if it counts as the same as "(no boat)". A pound's or a lock's isn't.
 - An unknown field in the plan is refused, so that a misspelling can't pass for a default.
 - Water is run in each minute from opening until closing, after the locks have started their jobs and
   that minute's waits are counted, and before the inflows. A lock can run if its flow is above 0 and it

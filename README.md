@@ -34,7 +34,7 @@ last lock is open water. Boats travel the whole flight, `up` or `down`.
 | Field | Values | Default |
 |-|-|-|
 | `opens`, `closes`, a boat's `arrives` | 00:00 to 24:00 | opens 00:00, closes 24:00 |
-| `name` | different for each pound, each lock and each boat | |
+| `name` | different for each pound, each lock and each boat, and a boat's can't be "(no boat)" | |
 | pound: `area_m2` | a whole number, 1 to 100,000,000 | |
 | pound: `start_depth_m`, `min_depth_m`, `overflow_depth_m` | 0 to 100, to 3 places, with overflow the highest or equal | |
 | pound: `inflow_l_per_s` | 0 to 10,000,000, to 1 place, steady all day | 0 |

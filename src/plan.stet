@@ -15,6 +15,12 @@ pub type Name = Text
     "can't be blank",
     not it.chars.any(c => c.is_unsafe_to_print()), "can't have control characters"
 
+// What the timeline shows in place of a boat's name when a lock is only turned.
+pub const no_boat = "(no boat)"
+
+pub type BoatName = Name
+  where appearance(it) != no_boat, "can't be \"(no boat)\", which marks a turn of a lock"
+
 pub type Thousandths = Decimal(3)
 pub type Tenths = Decimal(1)
 pub type Area = Int where 1 <= it <= 100_000_000
@@ -58,7 +64,7 @@ pub type Flight = List<Stage> where it.size > 0, "needs at least one pound and l
 pub type Heading = up | down
 
 pub data Boat {
-  name: Name,
+  name: BoatName,
   arrives: ClockTime,
   heading: Heading,
   extra_cruise_minutes: Minutes = 0,  // Added to the time to cross each pound.

@@ -3,7 +3,7 @@
 import unicode { Align }
 import ./clock
 import ./day { Day, times_begun }
-import ./plan { Thousandths }
+import ./plan { Thousandths, no_boat }
 import ./running { Spell }
 import ./stranding { Reason, find_leaders, is_true_of, why_stranded }
 import ./voyage { Shortage, is_short }
@@ -270,7 +270,7 @@ fn operations(day: Day) -> Text {
       clock.format(operation.from),
       lock.name,
       operation.action.name,
-      if operation.boat is some(index) { day.voyages[index].boat.name } else { "(no boat)" },
+      if operation.boat is some(index) { day.voyages[index].boat.name } else { no_boat },
       "{operation.until - operation.from}",
     ])
   }
