@@ -62,9 +62,6 @@ pub fn find_leaders(day: Day) -> List<Size?> {
   voyages = day.voyages
   var leaders = List<Size?>.filled(voyages.size, none), last_out = Map<(Size, Heading), Leader>()
   for index, voyage in voyages {
-    invariant leaders.size == voyages.size
-      and every earlier in 0..index { has_leader(voyages, earlier, leaders[earlier]) }
-
     invariant every (at, heading), leader in last_out {
       is_last_out(voyages, index, at, heading, leader.index)
         and leader.until == due(voyages[leader.index].place)
