@@ -41,15 +41,15 @@ None.
   every boat at it, on either side, counts as waiting for water.
 - A boat needs a pound's `cruise_minutes` plus its own `extra_cruise_minutes` to cross it, from the
   minute that it enters, and they all count as moving. Until it has crossed, it isn't at the next lock,
-  so nothing is turned or run for it, and at closing it's "still crossing".
+  so nothing is turned or run for it.
 - A boat that catches up a slower one going the same way follows it, and they reach the end of the pound
   in the same minute, in their order. That holds in the top pound too, where boats going up finish. Once
   its own minutes are up, the follower counts as queueing, even if the next lock is short of water or
   blocked, and it hasn't crossed until the slower boat has.
 - A boat that's held in a chamber counts as one of that lock's boats, and its emptying keeps its usual
   minutes in the timeline. The time that it's held is a wait for water.
-- A boat that's stranded at a blocked lock is given the same pound and amount as the one inside. Once
-  a lock is free, any wait for the pound above begins as a new row.
+- A boat that's stranded at a blocked lock is given the same pound and amount as the one inside, unless
+  it arrives at closing. Once a lock is free, any wait for the pound above begins as a new row.
 - Work goes on until closing, and stops where it is. A lock that's filling or emptying then counts as
   holding its lockful.
 - Depths in the report are rounded down to a millimetre. Volumes are exact.

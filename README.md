@@ -134,21 +134,28 @@ These rules are proved for any plan that's accepted, from opening until closing.
 - A lock's spells of running cover exactly the minutes in which it ran water, and their litres add up to
   all that it ran.
 
+**Why a boat is stranded** (src/stranding.stet). This covers which reason is chosen, and not its words.
+- Every boat that hasn't finished has a reason, which is the first that fits in the table above. No other
+  boat has one.
+- So a stranded boat that waited for water until closing is always given a pound's shortage: the one that
+  holds it up at closing, or else that wait's. One that arrives at or after closing never is.
+- A boat is only said to be behind a slower one that's ahead of it in the same pound, going the same way.
+  Of those, it's the one whose own minutes run out last, or the furthest ahead if they tie.
+
 **The whole program**
 - Reading the plan from its text, simulating the day, and composing the report and the timeline all end.
   None of them can panic, by an overflow, a bad index or otherwise, whatever the text is. That leaves
   out waiting for input or output, and it doesn't say how much time or memory they take.
-- The two totals of the water balance are equal. Every boat that hasn't finished has a reason for being
-  stranded, and no other boat has one.
+- The two totals of the water balance are equal.
 
 **Only tested**
-- That the plan is read correctly, that a wrong one is refused, and the exit codes. Examples test these.
+- That the plan is read correctly, that a wrong one is refused, and the exit codes. Examples test these,
+  and random names test which ones are refused.
 - What the report and the timeline print from the proved figures. That includes their names, counts and
   sums, and the words and amount of a reason for stranding. Every line is compared with a separate plain
   model on random days, and the layout with examples and the plans in cases/.
 - That adjoining minutes make one wait or one spell, each spell's own amount, and that boats which
   arrive together keep the file's order. The model tests these too.
-- That a plan with no slow boats prints what it did before they were added. The older cases test this.
 
 test/run.sh runs the built program on a large day, with and without a blocked lock or a slow boat, on
 one that needs water run down 100 locks, and on the largest amounts, with and without bywashes.
