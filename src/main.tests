@@ -24,6 +24,16 @@ fn expect_case(name: Str, command: Str = "--timeline -") {
   })
 }
 
+// The plan is refused with exit code 1 and this message, and no report is printed.
+fn expect_refused(input: Str, message: Str) {
+  with_tool(() => {
+    for command in ["-", "--timeline -"] {
+      expect run_command(command, input: input)
+        == CommandResult { exit_code: 1, stderr: "lockflight: {message}\n" }
+    }
+  })
+}
+
 test "the example, from a file or from standard input" with scenarios {
   with_tool(() => {
     expect run_command("day.json") == CommandResult { stdout: example_report }
@@ -48,16 +58,33 @@ test "--timeline adds the locks' operations" with scenarios {
 }
 
 test "a mistake in the plan exits with 1" with scenarios {
-  with_tool(() => {
-    expect run_command("-", input: example.replace("900", "0")) == CommandResult {
-      exit_code: 1,
-      stderr: "lockflight: \"flight[1].pound.area_m2\": must be 1 to 100000000\n",
-    }
+  expect_refused(example.replace("900", "0"), `"flight[1].pound.area_m2": must be 1 to 100000000`)
+  expect_refused(example.replace("Wren", "Teal"), "two boats are named Teal")
+  with_tool(() => { expect run_command("-", input: "").exit_code == 1 })
+}
 
-    expect run_command("-", input: example.replace("Wren", "Teal"))
-      == CommandResult { exit_code: 1, stderr: "lockflight: two boats are named Teal\n" }
-    expect run_command("-", input: "").exit_code == 1
-  })
+test "a lock's flow below 0 is a mistake in the plan" with scenarios {
+  input = case_file("run-for-a-fill.json").replace(`"run_l_per_s": 300`, `"run_l_per_s": -5`)
+  expect_refused(input, `"flight[0].lock.run_l_per_s": must be 0 to 10000000`)
+}
+
+test "extra minutes that are out of range or not whole are a mistake in the plan" with scenarios {
+  (value, reason) = each(("-1", "0 to 1440"), ("1441", "0 to 1440"), ("2.5", "a whole number"))
+  field = `"extra_cruise_minutes": `
+  input = case_file("slow-going-down.json").replace(field + "7", field + value)
+  expect_refused(input, `"boats[0].extra_cruise_minutes": must be ` + reason)
+}
+
+// A plan whose second boat has this name.
+fn with_boat(name: Str) -> Text { case_file("behind-a-slow-boat.json").replace("Swift", name) }
+
+test "a name that's only the blank Braille pattern is a mistake in the plan" with scenarios {
+  expect_refused(with_boat(`\u2800`), `"boats[1].name": can't be blank`)
+}
+
+test "a boat that's named like a turn of the lock is a mistake in the plan" with scenarios {
+  input = with_boat(each("(no boat)", " (no  boat) ", `(no\u2800boat)`, `(no bo\u200bat)`))
+  expect_refused(input, `"boats[1].name": can't be "(no boat)", which marks a turn of a lock`)
 }
 
 test "a missing file or a wrong command line exits with 2" with scenarios {
@@ -119,16 +146,6 @@ test "nothing is run for a fill that the pound could never give" with scenarios 
 
 test "runs and bywashes work together" with scenarios { expect_case("run-and-bywashes") }
 
-test "a lock's flow below 0 is a mistake in the plan" with scenarios {
-  with_tool(() => {
-    input = case_file("run-for-a-fill.json").replace(`"run_l_per_s": 300`, `"run_l_per_s": -5`)
-    expect run_command("-", input: input) == CommandResult {
-      exit_code: 1,
-      stderr: "lockflight: \"flight[0].lock.run_l_per_s\": must be 0 to 10000000\n",
-    }
-  })
-}
-
 test "a slow boat takes longer over each pound, and the usual time in a lock" with scenarios {
   expect_case("slow-going-down")
 }
@@ -149,18 +166,6 @@ test "a slow boat that's partway across at closing is still crossing" with scena
   expect_case("slow-at-closing")
 }
 
-test "extra minutes that are out of range or not whole are a mistake in the plan" with scenarios {
-  (value, reason) = each(("-1", "0 to 1440"), ("1441", "0 to 1440"), ("2.5", "a whole number"))
-  field = `"extra_cruise_minutes": `
-  with_tool(() => {
-    input = case_file("slow-going-down.json").replace(field + "7", field + value)
-    expect run_command("-", input: input) == CommandResult {
-      exit_code: 1,
-      stderr: "lockflight: \"boats[0].extra_cruise_minutes\": must be {reason}\n",
-    }
-  })
-}
-
 test "no pound is blamed for a boat that arrives at closing" with scenarios {
   expect_case("arrives-at-closing")
 }
@@ -173,26 +178,4 @@ test "a boat that waited for water until closing is told that wait's pound" with
 
 test "a boat that's following at closing is told which slow boat it's behind" with scenarios {
   expect_case(each("behind-a-slow-boat", "behind-several-slow-boats"))
-}
-
-// Runs a day that has a boat of this name.
-fn run_with_boat(name: Str) -> CommandResult {
-  run_command("--timeline -", input: case_file("behind-a-slow-boat.json").replace("Swift", name))
-}
-
-test "a name that's only the blank Braille pattern is a mistake in the plan" with scenarios {
-  with_tool(() => {
-    expect run_with_boat(`\u2800`)
-      == CommandResult { exit_code: 1, stderr: "lockflight: \"boats[1].name\": can't be blank\n" }
-  })
-}
-
-test "a boat that's named like a turn of the lock is a mistake in the plan" with scenarios {
-  name = each("(no boat)", " (no  boat) ", `(no\u2800boat)`, `(no bo\u200bat)`)
-  with_tool(() => {
-    expect run_with_boat(name) == CommandResult {
-      exit_code: 1,
-      stderr: "lockflight: \"boats[1].name\": can't be \"(no boat)\", which marks a turn of a lock\n",
-    }
-  })
 }
