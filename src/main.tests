@@ -4,7 +4,7 @@ import server/scenarios { CommandResult, run_command }
 const example: Str = embed "../examples/dry-summit.json"
 const example_report: Str = embed "../examples/dry-summit.txt"
 
-// The owner's cases. Each is a plan, NAME.json, and its report, NAME.txt.
+// The owner's cases. Each is a plan, NAME.json, with its report, NAME.txt, unless it's refused.
 const cases = embed "../cases/"
 
 fn with_tool(scene: fn()) {
@@ -89,9 +89,9 @@ test "a boat that's named like a turn of the lock is a mistake in the plan" with
 
 test "a missing file or a wrong command line exits with 2" with scenarios {
   with_tool(() => {
-    expect run_command("none.json") == CommandResult {
+    expect run_command("missing.json") == CommandResult {
       exit_code: 2,
-      stderr: "lockflight: \"none.json\": no such file or folder\n",
+      stderr: "lockflight: \"missing.json\": no such file or folder\n",
     }
 
     expect run_command("").exit_code == 2
@@ -178,4 +178,39 @@ test "a boat that waited for water until closing is told that wait's pound" with
 
 test "a boat that's following at closing is told which slow boat it's behind" with scenarios {
   expect_case(each("behind-a-slow-boat", "behind-several-slow-boats"))
+}
+
+test "a plan with no hours is open from 00:00 to 24:00" with scenarios {
+  input = case_file("open-all-day.json")
+  files: [(Str, [u8])] = [("plans/day.json", input)]
+  scenarios.run(main, autostart: false, files: files, () => {
+    expect run_command("plans/day.json") == CommandResult { stdout: case_file("open-all-day.txt") }
+  })
+}
+
+test "boats that come before opening queue, and then the sides take turns" with scenarios {
+  expect_case("queue-before-opening")
+}
+
+test "a day with no boats has its inflows and spills, and no timeline" with scenarios {
+  expect_case("no-boats")
+}
+
+test "of boats that arrive with a slow one, only those listed after it follow it" with scenarios {
+  expect_case("slow-in-a-tie")
+}
+
+test "a follower that waited until closing, or arrived then, is told that" with scenarios {
+  expect_case("order-of-reasons")
+}
+
+test "an unknown field is a mistake in the plan" with scenarios {
+  expect_refused(
+    case_file("misspelled-field.json"),
+    `"flight[0].pound": line 5: by_wash isn't allowed here. Did you mean bywash?`,
+  )
+}
+
+test "two locks whose names differ only in spaces are a mistake in the plan" with scenarios {
+  expect_refused(case_file("locks-named-alike.json"), `two locks are named "Top  Lock "`)
 }
