@@ -6,6 +6,7 @@ part day_rules
 import ./clock { Minute, minutes_per_day }
 import ./plan { Boat, Heading, Lock, Plan }
 import ./running { Activity, RunLog, due_to_run, is_called_for, run_water }
+import ./traffic { Traffic }
 import ./voyage {
   Need, Place, Shortage, Voyage, beyond_pound, blocks_within, holds_up, is_blamed, is_short,
   is_within,
@@ -160,13 +161,6 @@ fn Day.end_operation(edit self, at: Size) {
   }
 }
 
-// Which ways boats are cruising in a pound.
-data Traffic { down: Bool = false, up: Bool = false }
-
-fn Traffic.goes(self, heading: Heading) -> Bool {
-  if heading is :down { @down } else { @up }
-}
-
 // The boats move in order of arrival, so the traffic that each one finds going its way is ahead of
 // it.
 fn Day.move_boats(edit self) {
@@ -175,25 +169,16 @@ fn Day.move_boats(edit self) {
 
   now = @now()
   spec before = @voyages
-  @blocked = List.filled(@blocked.size, false)
-  var traffic = List.filled(@blocked.size, Traffic {})
+  var traffic = Traffic.new(@blocked.size)
   for done, edit voyage in @voyages {
-    invariant traffic.size == @blocked.size and every at, ways in traffic {
-      ways.down == is_cruised(@voyages, done, at, :down)
-        and ways.up == is_cruised(@voyages, done, at, :up)
-    }
-
+    invariant traffic.blocked.size == @blocked.size and is_traffic_of(traffic, @voyages, done)
     invariant every index in 0..done { has_moved(before, @voyages, index, now, @water.basins) }
 
-    voyage.advance(now, @water.basins)
-    match voyage.place {
-      :held_in_lock(at) => @blocked[at] = true
-      :cruising(at, _) if voyage.boat.heading is :down => traffic[at].down = true
-      :cruising(at, _) => traffic[at].up = true
-      :following(at) if not traffic[at].goes(voyage.boat.heading) => voyage.end_crossing(at, now)
-      else => {}
-    }
+    voyage.advance(now, @water.basins, traffic)
+    traffic.add(voyage.place, voyage.boat.heading)
   }
+
+  @blocked = traffic.blocked
 
   // Every boat has moved by the same minute and the same water, and none has left a pound that an
   // earlier one is cruising in. That's why they keep their order.

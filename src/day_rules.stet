@@ -386,6 +386,16 @@ spec fn is_cruised(voyages: [Voyage], count: Int, at: Int, heading: Heading) -> 
   any index, voyage in voyages { index < count and is_cruising(voyage, at, heading) }
 }
 
+// This is the traffic of the first `count` boats.
+spec fn is_traffic_of(traffic: Traffic, voyages: [Voyage], count: Int) -> Bool {
+  every at, is_blocked in traffic.blocked {
+    traffic.goes(at, :down) == is_cruised(voyages, count, at, :down)
+      and traffic.goes(at, :up) == is_cruised(voyages, count, at, :up)
+      and is_blocked
+        == any index, voyage in voyages { index < count and voyage.place == :held_in_lock(at) }
+  }
+}
+
 // The boat has gone as far as it can by now, without passing an earlier one in a pound.
 spec fn has_moved(
   before: [Voyage],
@@ -396,11 +406,13 @@ spec fn has_moved(
 ) -> Bool {
   (some(voyage), some(moved)) = (before.get(index), after.get(index)) else return false
   heading = voyage.boat.heading
-  alone = voyage.place_by(now, basins)
+  place = voyage.place_by(now, basins)
   moved.boat == voyage.boat
-    and moved.place == match alone {
-      :following(at) if not is_cruised(after, index, at, heading) => beyond_pound(at, heading, now)
-      else => alone
+    and moved.place == match place {
+      :cruising(_, until) if now < until => place
+      :cruising(at, _) | :following(at) if is_cruised(after, index, at, heading) => :following(at)
+      :cruising(at, _) | :following(at) => beyond_pound(at, heading, now)
+      else => place
     }
 }
 

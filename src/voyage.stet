@@ -3,6 +3,7 @@
 
 import ./clock { Minute, minutes_per_day }
 import ./plan { Boat, Heading }
+import ./traffic { Traffic }
 import ./water { Basin, lockful, minimum }
 
 pub type Place =
@@ -185,10 +186,21 @@ pub spec fn Voyage.is_up_to_date(self, now: Int, basins: [Basin]) -> Bool {
   }
 }
 
+// In any one minute most boats have no step to take, so it's quicker to ask this first.
+fn Voyage.may_move(self, now: Int) -> Bool {
+  match @place {
+    :expected => @boat.arrives.minute <= now
+    :cruising(_, until) | :in_lock(_, until) => until <= now
+    :outside_pound(_) | :following(_) | :held_in_lock(_) => true
+    :outside_lock(_) | :finished(_) => false
+  }
+}
+
 // Takes the boat as far as it can have got by now. That may be several steps, since a pound can
-// take no time to cross. Once its time in a pound is up, it's following until `end_crossing`.
-pub fn Voyage.advance(edit self, now: Int, basins: [Basin]) {
+// take no time to cross. It can't pass the traffic that's ahead of it.
+pub fn Voyage.advance(edit self, now: Int, basins: [Basin], ahead: Traffic) {
   proved require basins.size > 0 and is_within(@place, basins.size) and 0 <= now <= minutes_per_day
+  proved require ahead.blocked.size == basins.size
   claim @is_up_to_date(now, basins)
 
   // It only enters a pound that's deep enough, and then takes the plan's time to cross it.
@@ -201,18 +213,37 @@ pub fn Voyage.advance(edit self, now: Int, basins: [Basin]) {
     }
   }
 
-  // It stays put until a step is due, and then it gets farther on, or to the end of its own
-  // time in a pound.
+  // It follows only while there's a boat ahead, and then goes to the very next place on its way.
   spec before = progress(old @place, (old @boat).heading, basins.size)
-  claim if (old self).is_up_to_date(now, basins) { @place == old @place }
+  claim if @place is :following(at) { ahead.goes(at, @boat.heading) }
+  claim if (old @place) is :following(at) {
+    progress(@place, @boat.heading, basins.size) == before + Int(not ahead.goes(at, @boat.heading))
+      and (@place == old @place) == ahead.goes(at, @boat.heading)
+  }
+
+  // Otherwise it stays put until a step is due, and then it gets farther on, or begins to follow.
+  claim if (old self).is_up_to_date(now, basins) and (old @place) is not :following(_) {
+    @place == old @place
+  }
+
   claim if not (old self).is_up_to_date(now, basins) {
     progress(@place, @boat.heading, basins.size) > before
       or ((old @place) is :cruising(at, _) and @place == :following(at))
   }
 
-  @place = @place_by(now, basins)
+  if not @may_move(now) { return }
+
+  place = @place_by(now, basins)
+  @place = match place {
+    :cruising(_, until) if now < until => place
+    :cruising(at, _) | :following(at) if ahead.goes(at, @boat.heading) => :following(at)
+    :cruising(at, _) | :following(at) => beyond_pound(at, @boat.heading, now)
+    else => place
+  }
 }
 
+// Where the boat is after every step that's due by now, short of leaving a pound. That's the only
+// one that another boat can hold up.
 pub fn Voyage.place_by(self, now: Int, basins: [Basin]) -> Place {
   proved require basins.size > 0 and is_within(@place, basins.size) and 0 <= now <= minutes_per_day
 
@@ -240,24 +271,15 @@ pub fn Voyage.place_by(self, now: Int, basins: [Basin]) -> Place {
     place = :cruising(at, now + basins[at].stage.pound.cruise_minutes + @boat.extra_cruise_minutes)
   }
 
-  if place is :cruising(at, until) and until <= now { place = :following(at) }
-
   place
 }
 
-// Takes the boat on from a pound in which it has nobody left to follow.
-pub fn Voyage.end_crossing(edit self, at: Size, now: Int) {
-  proved require @place == :following(at)
-
-  // It goes to the very next place on its way.
+pub fn beyond_pound(at: Size, heading: Heading, now: Int) -> Place {
+  // It's the very next place on the way.
   claim every stages: Int {
-    progress(@place, @boat.heading, stages) == progress(old @place, @boat.heading, stages) + 1
+    progress(result, heading, stages) == progress(:following(at), heading, stages) + 1
   }
 
-  @place = beyond_pound(at, @boat.heading, now)
-}
-
-pub fn beyond_pound(at: Size, heading: Heading, now: Int) -> Place {
   match heading {
     :down => :outside_lock(at)
     :up if at > 0 => :outside_lock(at - 1)
