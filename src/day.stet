@@ -197,26 +197,17 @@ fn Day.catch_up(edit self) {
   @move_boats()
 }
 
-fn find_activities(
-  under_way: [Operation?],
-  voyages: [Voyage],
-  basins: [Basin],
-  blocked: [Bool],
-) -> List<Activity> {
-  proved require under_way.size == basins.size and blocks_within(blocked, basins.size)
-  proved require every voyage in voyages { is_within(voyage.place, basins.size) }
-  claim result.size == basins.size
-  claim every at, activity in result {
-    activity == activity_at(at, under_way, voyages, basins, blocked)
-  }
+// What's going on at each pound and its lock, which decides how much water is run.
+fn Day.find_activities(self) -> List<Activity> {
+  claim result == @activities()
 
-  var activities = under_way.map(work => Activity { is_lock_working: work is not none })
-  for done, voyage in voyages {
-    invariant activities.size == basins.size and every at, activity in activities {
-      activity == activity_at(at, under_way, voyages[..done], basins, blocked)
+  var activities = @under_way.map(work => Activity { is_lock_working: work is not none })
+  for done, voyage in @voyages {
+    invariant activities.size == @water.basins.size and every at, activity in activities {
+      activity == activity_at(at, @under_way, @voyages[..done], @water.basins, @blocked)
     }
 
-    shortage = voyage.shortage(basins, blocked) else continue
+    shortage = voyage.shortage(@water.basins, @blocked) else continue
     match shortage.need {
       :entry => activities[shortage.at].is_entry_awaited = true
       :fill => activities[shortage.at].is_fill_awaited = true
@@ -226,6 +217,7 @@ fn find_activities(
   activities
 }
 
+// The day's claims hold between minutes, so each step here is given just the fields that it needs.
 fn Day.spend_minute(edit self) {
   proved require @is_caught_up() and every at in 0..@under_way.size { @is_served(at) }
   proved require @time() < minutes_per_day
@@ -237,24 +229,13 @@ fn Day.spend_minute(edit self) {
     basin.run == before[at].run + due_to_run(before, (old self).activities(), at)
   }
 
+  proof minute_is_justified(self)
   now = @now()
-  @past =
-    proof_only(@past + [Snapshot { basins: @water.basins, voyages: @voyages, blocked: @blocked }])
-  prove every voyage in @voyages {
-    has_reason(voyage.place, now, @water.basins, @blocked, @operations)
-  }
+  activities: List<Activity>? = if @has_flows { @find_activities() } else { none }
+  @past = proof_only(@past + [@snapshot()])
 
   for edit voyage in @voyages { voyage.spend_minute(now, @water.basins, @blocked) }
-  if @has_flows {
-    activities = find_activities(@under_way, @voyages, @water.basins, @blocked)
-    prove activities == (old self).activities()
-    prove every at in 0..activities.size {
-      if is_called_for(activities, at) { is_awaited_below(at, @past[@past.size - 1]) }
-    }
-
-    run_water(edit @water, edit @runs, activities, now)
-  }
-
+  if activities is some(found) { run_water(edit @water, edit @runs, found, now) }
   @water.flow_for_a_minute()
 }
 

@@ -5,6 +5,10 @@ part of day
 // Where the water and the boats were during one minute.
 spec data Snapshot { basins: [Basin], voyages: [Voyage], blocked: [Bool] }
 
+spec fn Day.snapshot(self) -> Snapshot {
+  Snapshot { basins: @water.basins, voyages: @voyages, blocked: @blocked }
+}
+
 pub spec fn Day.time(self) -> Int { @opens + @water.minutes }
 spec fn Day.boats(self) -> [Boat] { @voyages.map(voyage => voyage.boat) }
 
@@ -345,6 +349,20 @@ pub proof fn waits_end_by_now(day: Day, index: Size) {
   spec last = day.past.size - 1
   prove every shortage: Shortage {
     is_blamed(delays, shortage, day.opens + last) == was_held_up(day.past, last, index, shortage)
+  }
+}
+
+// Once every lock has been served, no boat waits in vain in this minute, and no water is called for
+// unless a boat is waiting below.
+proof fn minute_is_justified(day: Day) {
+  require day.is_caught_up(), every at in 0..day.under_way.size { day.is_served(at) }
+
+  claim every voyage in day.voyages {
+    has_reason(voyage.place, day.time(), day.water.basins, day.blocked, day.operations)
+  }
+
+  claim every at in 0..day.under_way.size {
+    if is_called_for(day.activities(), at) { is_awaited_below(at, day.snapshot()) }
   }
 }
 
