@@ -75,38 +75,21 @@ fn water_waits(model: Model) -> List<Text> {
   table_of("Waits for water", "Boat Pound Cause From Until Minutes", rows)
 }
 
-fn behind(model: Model, boat: ModelBoat, at: Int) -> Text {
-  if boat.free_at > model.plan.closes.minute { return "" }
-
-  in_pound = model.stages[at].crossing.map(index => model.boats[index])
-  same_way = in_pound.filter(other => other.boat.heading == boat.boat.heading)
-  position = same_way.find(boat) else panic("it's in the pound")
-  ", behind {same_way[..position].sorted_by(other => -other.free_at)[0].boat.name}"
-}
-
-fn at_closing(model: Model, boat: ModelBoat) -> Text {
-  (flight, closes) = (model.plan.flight, model.plan.closes.minute)
-  if boat.boat.arrives.minute == closes { return "arrives at closing" }
-
-  if boat.free_at > closes or boat.is_crossing() {
-    return match boat.leg {
-      none => "arrives after closing"
-      some(:pound(at)) => "still crossing {flight[at].pound.name}{behind(model, boat, at)}"
-      some(:lock(at)) => "still in {flight[at].lock.name}"
-    }
-  }
-
-  blockage = if boat.route[0] is :lock(at) { model.blockage(at, closes) } else { none }
-  match blockage else boat.route[0] {
+// Why a boat can't begin this leg at closing, if that's for lack of water.
+fn lack_for(model: Model, leg: Leg) -> Text? {
+  match leg {
     :pound(at) => {
-      "{flight[at].pound.name} is too shallow to enter, by {thousandths(-model.spare(at))} m³"
+      if model.spare(at) >= 0 { return none }
+
+      pound = model.plan.flight[at].pound
+      "{pound.name} is too shallow to enter, by {thousandths(-model.spare(at))} m³"
     }
     :lock(at) => {
-      (pound, lock) = (flight[at].pound, flight[at].lock)
+      (pound, lock) = (model.plan.flight[at].pound, model.plan.flight[at].lock)
       short = lock.volume_m3.units - model.spare(at)
-      room = litres(pound, pound.overflow_depth_m) - model.stages[at].water
-      if model.stages[at].is_full or short <= 0 { return "still queueing at {lock.name}" }
+      if model.stages[at].is_full or short <= 0 { return none }
 
+      room = litres(pound, pound.overflow_depth_m) - model.stages[at].water
       extent = if short > room {
         Text("even at its overflow level")
       } else {
@@ -118,15 +101,62 @@ fn at_closing(model: Model, boat: ModelBoat) -> Text {
   }
 }
 
-fn reason(model: Model, boat: ModelBoat) -> Text {
-  (flight, state) = (model.plan.flight, at_closing(model, boat))
-  (minute, leg) = boat.waits.last() else return state
-  if minute + 1 < model.plan.closes.minute or not state.starts_with("still ") { return state }
+fn too_late(model: Model, boat: ModelBoat) -> Text? {
+  (arrives, closes) = (boat.boat.arrives.minute, model.plan.closes.minute)
+  if arrives < closes { return none }
 
+  if arrives == closes { "arrives at closing" } else { "arrives after closing" }
+}
+
+fn short_at_closing(model: Model, boat: ModelBoat) -> Text? {
+  closes = model.plan.closes.minute
+  if boat.free_at > closes or boat.is_crossing() { return none }
+
+  blockage = if boat.route[0] is :lock(at) { model.blockage(at, closes) } else { none }
+  lack_for(model, blockage else boat.route[0])
+}
+
+fn short_until_closing(model: Model, boat: ModelBoat) -> Text? {
+  (minute, leg) = try boat.waits.last()
+  if minute + 1 < model.plan.closes.minute { return none }
+
+  flight = model.plan.flight
   match leg {
     :pound(at) => "{flight[at].pound.name} was too shallow to enter until closing"
     :lock(at) => "{flight[at].pound.name} was too low to fill {flight[at].lock.name} until closing"
   }
+}
+
+fn behind_a_slower_boat(model: Model, boat: ModelBoat) -> Text? {
+  some(:pound(at)) = boat.leg else return none
+  if not boat.is_crossing() or boat.free_at > model.plan.closes.minute { return none }
+
+  in_pound = model.stages[at].crossing.map(index => model.boats[index])
+  same_way = in_pound.filter(other => other.boat.heading == boat.boat.heading)
+  position = same_way.find(boat) else panic("it's in the pound")
+  leader = same_way[..position].sorted_by(other => -other.free_at)[0]
+  "still crossing {model.plan.flight[at].pound.name}, behind {leader.boat.name}"
+}
+
+fn whereabouts(model: Model, boat: ModelBoat) -> Text {
+  flight = model.plan.flight
+  if boat.is_in_queue and boat.route[0] is :lock(at) {
+    return "still queueing at {flight[at].lock.name}"
+  }
+
+  match boat.leg else panic("it has set out") {
+    :pound(at) => "still crossing {flight[at].pound.name}"
+    :lock(at) => "still in {flight[at].lock.name}"
+  }
+}
+
+// There's a function for each row of README.md's table, and the first that fits gives the reason.
+fn reason(model: Model, boat: ModelBoat) -> Text {
+  too_late(model, boat)
+    else short_at_closing(model, boat)
+    else short_until_closing(model, boat)
+    else behind_a_slower_boat(model, boat)
+    else whereabouts(model, boat)
 }
 
 fn stranded(model: Model) -> List<Text> {

@@ -144,16 +144,16 @@ fn describe_reason(reason: Reason, day: Day) -> Text {
 
   basins = day.water.basins
   match reason {
-    :arrives_after_closing => "arrives after closing"
     :arrives_at_closing => "arrives at closing"
+    :arrives_after_closing => "arrives after closing"
     :short_at_closing(shortage) => describe_shortage(shortage, basins)
     :short_until_closing(shortage) => {
       "{basins[shortage.at].stage.pound.name} was {cause(shortage, basins)} until closing"
     }
-    :crossing(at) => "still crossing {basins[at].stage.pound.name}"
     :behind(at, leader) => {
       "still crossing {basins[at].stage.pound.name}, behind {day.voyages[leader].boat.name}"
     }
+    :crossing(at) => "still crossing {basins[at].stage.pound.name}"
     :queueing(at) => "still queueing at {basins[at].stage.lock.name}"
     :in_lock(at) => "still in {basins[at].stage.lock.name}"
   }

@@ -5,12 +5,12 @@ import ./plan { Heading }
 import ./voyage { Shortage, Voyage, due, holds_up, is_blamed }
 
 pub type Reason =
-  | arrives_after_closing
   | arrives_at_closing
+  | arrives_after_closing
   | short_at_closing(Shortage)
-  | short_until_closing(Shortage)  // The water came, but only as the flight closed.
-  | crossing(at: Size)
+  | short_until_closing(Shortage)   // The water came, but only as the flight closed.
   | behind(at: Size, leader: Size)  // The leader is a position in the day's voyages.
+  | crossing(at: Size)
   | queueing(at: Size)
   | in_lock(at: Size)
 
@@ -18,14 +18,14 @@ pub type Reason =
 pub spec fn is_true_of(reason: Reason, day: Day, index: Int) -> Bool {
   voyage = day.voyages.get(index) else return false
   match reason {
-    :arrives_after_closing => voyage.boat.arrives.minute > day.time()
     :arrives_at_closing => voyage.boat.arrives.minute == day.time()
+    :arrives_after_closing => voyage.boat.arrives.minute > day.time()
     :short_at_closing(shortage) => holds_up(shortage, voyage.place, day.water.basins, day.blocked)
     :short_until_closing(shortage) => is_blamed(voyage.delays, shortage, day.time() - 1)
-    :crossing(at) => voyage.place is :cruising(pound, until) and pound == at and until > day.time()
     :behind(at, leader) => voyage.place == :following(at)
       and is_last_out(day.voyages, index, at, voyage.boat.heading, leader)
       and day.voyages[leader].boat.extra_cruise_minutes > voyage.boat.extra_cruise_minutes
+    :crossing(at) => voyage.place is :cruising(pound, until) and pound == at and until > day.time()
     :queueing(at) => voyage.place == :outside_lock(at)
     :in_lock(at) => voyage.place is :in_lock(lock, _) and lock == at
   }
@@ -86,7 +86,7 @@ pub fn find_leaders(day: Day) -> List<Size?> {
   leaders
 }
 
-// Returns none for a boat that finished.
+// The first reason that fits, in the order of README.md's table, or none for a boat that finished.
 pub fn why_stranded(day: Day, index: Size, leader: Size?) -> Reason? {
   proved require day.is_caught_up() and has_leader(day.voyages, index, leader)
   claim (result is none) == (day.voyages[index].place is :finished(_))
@@ -114,16 +114,10 @@ pub fn why_stranded(day: Day, index: Size, leader: Size?) -> Reason? {
   }
 
   voyage = day.voyages[index]
-  whereabouts: Reason = match voyage.place {
-    :expected => :arrives_after_closing
-    :outside_pound(at) | :cruising(at, _) => :crossing(at)
-    :following(at) => :behind(at, leader else panic("a boat that's following has a leader"))
-    :outside_lock(at) => :queueing(at)
-    :in_lock(at, _) | :held_in_lock(at) => :in_lock(at)
-    :finished(_) => return none
-  }
+  if voyage.place is :finished(_) { return none }
 
   if voyage.boat.arrives.minute == day.now() { return :arrives_at_closing }
+  if voyage.boat.arrives.minute > day.now() { return :arrives_after_closing }
 
   if voyage.shortage(day.water.basins, day.blocked) is some(shortage) {
     return :short_at_closing(shortage)
@@ -134,5 +128,12 @@ pub fn why_stranded(day: Day, index: Size, leader: Size?) -> Reason? {
     return :short_until_closing(delay.shortage)
   }
 
-  whereabouts
+  match voyage.place {
+    :following(at) => :behind(at, leader else panic("a boat that's following has a leader"))
+    :cruising(at, _) => :crossing(at)
+    :outside_lock(at) => :queueing(at)
+    :in_lock(at, _) => :in_lock(at)
+    :outside_pound(_) | :held_in_lock(_) => panic("a boat is only kept here by a shortage")
+    :expected | :finished(_) => panic("the boat has arrived, and hasn't finished")
+  }
 }
