@@ -4,7 +4,7 @@
 part day_rules
 
 import ./clock { Minute, minutes_per_day }
-import ./plan { Boat, Heading, Lock, Plan }
+import ./plan { Boat, Heading, Lock, Plan, max_flow_per_minute, max_lockful }
 import ./running { Activity, RunLog, due_to_run, is_called_for, run_water }
 import ./traffic { Traffic }
 import ./voyage {

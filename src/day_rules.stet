@@ -34,7 +34,7 @@ spec fn Day.is_in_range(self) -> Bool {
     and (every operation in @operations { 0 <= operation.from <= @time() })
     and (every at, basin in @water.basins {
       free_at = if @under_way.get(at) is some(some(work)) { work.until } else { @time() }
-      basin.drawn <= 1_000_000_000 * free_at and basin.run <= 600_000_000 * @water.minutes
+      basin.drawn <= max_lockful * free_at and basin.run <= max_flow_per_minute * @water.minutes
     })
     and every voyage in @voyages { voyage.blames_within(@water.basins.size) }
 }

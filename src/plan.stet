@@ -21,12 +21,19 @@ pub const no_boat = "(no boat)"
 pub type BoatName = Name
   where appearance(it) != no_boat, "can't be \"(no boat)\", which marks a turn of a lock"
 
+const max_volume_m3 = 1_000_000
+const max_flow_l_per_s = 10_000_000
+
+// Those limits in litres, for the claims that keep the day's sums in range.
+pub const max_lockful = max_volume_m3 * 1000
+pub const max_flow_per_minute = max_flow_l_per_s * 60
+
 pub type Thousandths = Decimal(3)
 pub type Tenths = Decimal(1)
 pub type Area = Int where 1 <= it <= 100_000_000
 pub type Depth = Thousandths where 0 <= it <= 100
-pub type Volume = Thousandths where 0.001 <= it <= 1_000_000
-pub type Flow = Tenths where 0 <= it <= 10_000_000
+pub type Volume = Thousandths where 0.001 <= it <= max_volume_m3
+pub type Flow = Tenths where 0 <= it <= max_flow_l_per_s
 pub type Minutes = Int where 0 <= it <= minutes_per_day
 pub type WorkMinutes = Int where 1 <= it <= minutes_per_day
 

@@ -1,6 +1,7 @@
 // How much water the keepers run down through each lock, and when. Every amount is in litres.
 
 import ./clock { Minute, minutes_per_day }
+import ./plan { max_flow_per_minute }
 import ./water { Basin, Water, brim, is_safe_to_run, lockful, minimum, most_run, run_into }
 
 // What's going on at a pound and its lock, once the locks have started their jobs.
@@ -129,7 +130,9 @@ pub data Spell { from: Minute, until: Minute, litres: Int }
 
 // When one lock has run water.
 pub type RunLog { pub readonly spells: List<Spell> = [] }
-  claim every spell in @spells { 0 < spell.litres <= 600_000_000 * (spell.until - spell.from) }
+  claim every spell in @spells {
+    0 < spell.litres <= max_flow_per_minute * (spell.until - spell.from)
+  }
 
 pub spec fn RunLog.litres(self) -> Int { @spells.sum(spell => spell.litres) }
 
@@ -147,7 +150,7 @@ pub fn RunLog.new() -> RunLog { RunLog {} }
 
 // Accounts for the minute that begins now.
 pub fn RunLog.record(edit self, now: Int, litres: Int) {
-  proved require 0 <= now < minutes_per_day and 0 <= litres <= 600_000_000
+  proved require 0 <= now < minutes_per_day and 0 <= litres <= max_flow_per_minute
   claim @has_recorded(old self, now, litres)
 
   if litres == 0 { return }
@@ -165,7 +168,7 @@ pub fn RunLog.minutes(self) -> Int { @spells.sum(spell => spell.until - spell.fr
 pub fn run_water(edit water: Water, edit logs: List<RunLog>, activities: [Activity], now: Int) {
   proved require activities.size == water.basins.size and logs.size == water.basins.size
   proved require 0 <= now < minutes_per_day
-  proved require every basin in water.basins { basin.run <= 600_000_000 * now }
+  proved require every basin in water.basins { basin.run <= max_flow_per_minute * now }
   claim logs.size == (old logs).size and water.basins.size == (old water).basins.size
   claim water.minutes == (old water).minutes
   claim every at, basin in water.basins {
