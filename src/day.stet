@@ -61,6 +61,7 @@ pub type Day {
   }
   claim @no_water_is_run_in_vain()
 
+// Claims say `time` for this.
 pub fn Day.now(self) -> Int { @opens + @water.minutes }
 
 // The first boat that's waiting on each side of a lock.
@@ -256,7 +257,7 @@ pub fn simulate_day(plan: Plan) -> Day {
   arrivals = plan.boats.sorted_by(boat => boat.arrives.minute)
   var day = Day {
     opens: plan.opens.minute,
-    has_flows: plan.flight.any(stage => stage.lock.litres_per_minute() > 0),
+    has_flows: plan.flight.any(stage => stage.lock.max_run_per_minute() > 0),
     water: Water.new(plan.flight),
     voyages: arrivals.map(boat => Voyage.new(boat, plan.opens.minute)),
     blocked: List.filled(plan.flight.size, false),

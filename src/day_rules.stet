@@ -9,7 +9,10 @@ spec fn Day.snapshot(self) -> Snapshot {
   Snapshot { basins: @water.basins, voyages: @voyages, blocked: @blocked }
 }
 
+// The minute that the day has reached. The claims use this and never the code's `now`, so that a
+// slip in that can't change both sides.
 pub spec fn Day.time(self) -> Int { @opens + @water.minutes }
+
 spec fn Day.boats(self) -> [Boat] { @voyages.map(voyage => voyage.boat) }
 
 // The day's lists agree with each other. The rules below rest on this.
@@ -87,7 +90,7 @@ spec fn Day.nobody_waited_in_vain(self) -> Bool {
   every minute, snapshot in @past {
     every voyage in snapshot.voyages {
       voyage.is_up_to_date(@opens + minute, snapshot.basins)
-        and has_reason(
+        and is_wait_justified(
           voyage.place,
           @opens + minute,
           snapshot.basins,
@@ -98,8 +101,8 @@ spec fn Day.nobody_waited_in_vain(self) -> Bool {
   }
 }
 
-// If the boat is outside a lock, that is blocked, lacks the water to fill or is already at work.
-spec fn has_reason(
+// If the boat is outside a lock, the lock is blocked, lacks the water to fill or is at work.
+spec fn is_wait_justified(
   place: Place,
   minute: Int,
   basins: [Basin],
@@ -358,7 +361,7 @@ proof fn minute_is_justified(day: Day) {
   require day.is_caught_up(), every at in 0..day.under_way.size { day.is_served(at) }
 
   claim every voyage in day.voyages {
-    has_reason(voyage.place, day.time(), day.water.basins, day.blocked, day.operations)
+    is_wait_justified(voyage.place, day.time(), day.water.basins, day.blocked, day.operations)
   }
 
   claim every at in 0..day.under_way.size {
@@ -400,15 +403,15 @@ spec fn is_waiting(voyage: Voyage, at: Size, heading: Heading) -> Bool {
 }
 
 // One of the first `count` boats is cruising this way in the pound.
-spec fn is_cruised(voyages: [Voyage], count: Int, at: Int, heading: Heading) -> Bool {
+spec fn has_traffic_ahead(voyages: [Voyage], count: Int, at: Int, heading: Heading) -> Bool {
   any index, voyage in voyages { index < count and is_cruising(voyage, at, heading) }
 }
 
 // This is the traffic of the first `count` boats.
 spec fn is_traffic_of(traffic: Traffic, voyages: [Voyage], count: Int) -> Bool {
   every at, is_blocked in traffic.blocked {
-    traffic.goes(at, :down) == is_cruised(voyages, count, at, :down)
-      and traffic.goes(at, :up) == is_cruised(voyages, count, at, :up)
+    traffic.goes(at, :down) == has_traffic_ahead(voyages, count, at, :down)
+      and traffic.goes(at, :up) == has_traffic_ahead(voyages, count, at, :up)
       and is_blocked
         == any index, voyage in voyages { index < count and voyage.place == :held_in_lock(at) }
   }
@@ -428,7 +431,8 @@ spec fn has_moved(
   moved.boat == voyage.boat
     and moved.place == match place {
       :cruising(_, until) if now < until => place
-      :cruising(at, _) | :following(at) if is_cruised(after, index, at, heading) => :following(at)
+      :cruising(at, _) | :following(at) if has_traffic_ahead(after, index, at, heading) =>
+        :following(at)
       :cruising(at, _) | :following(at) => beyond_pound(at, heading, now)
       else => place
     }

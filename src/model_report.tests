@@ -177,6 +177,29 @@ fn locks(model: Model) -> List<Text> {
   table_of("Locks", "Lock Boats Fills Fills, no boat Empties, no boat Used m³", rows)
 }
 
+fn inflow(model: Model, at: Int) -> Int {
+  seconds = 60 * (model.plan.closes.minute - model.plan.opens.minute)
+  model.plan.flight[at].pound.inflow_l_per_s.units * seconds / 10
+}
+
+fn pounds(model: Model) -> List<Text> {
+  var rows = List<Text>()
+  for at, stage in model.stages {
+    pound = model.plan.flight[at].pound
+    figures = [
+      pound.min_depth_m.units,
+      pound.start_depth_m.units,
+      stage.lowest / pound.area_m2,
+      stage.water / pound.area_m2,
+      inflow(model, at),
+      stage.spilled,
+    ]
+    rows.push("{pound.name} {figures.map(n => thousandths(n)).join(" ")}")
+  }
+
+  table_of("Pounds (depths in metres)", "Pound Minimum Start Lowest End Inflow m³ Spilled m³", rows)
+}
+
 fn sent_down(model: Model) -> List<Text> {
   var rows = List<Text>()
   for at, stage in model.stages {
@@ -190,39 +213,25 @@ fn sent_down(model: Model) -> List<Text> {
   table_of("Water sent down", "Pound Minutes run Run m³ Bywash m³", rows)
 }
 
-fn pounds_and_balance(model: Model) -> List<Text> {
-  seconds = 60 * (model.plan.closes.minute - model.plan.opens.minute)
-  var rows = List<Text>(), at_start = 0, inflows = 0, at_end = 0
+fn balance(model: Model) -> List<Text> {
+  var at_start = 0, inflows = 0, at_end = 0
   for at, stage in model.stages {
     (pound, lock) = (model.plan.flight[at].pound, model.plan.flight[at].lock)
-    inflow = pound.inflow_l_per_s.units * seconds / 10
-    figures = [
-      pound.min_depth_m.units,
-      pound.start_depth_m.units,
-      stage.lowest / pound.area_m2,
-      stage.water / pound.area_m2,
-      inflow,
-      stage.spilled,
-    ]
-    rows.push("{pound.name} {figures.map(n => thousandths(n)).join(" ")}")
-
-    inflows += inflow
+    inflows += inflow(model, at)
     at_start += litres(pound, pound.start_depth_m)
       + Int(lock.starts == :full) * lock.volume_m3.units
     at_end += stage.water + Int(stage.is_full) * lock.volume_m3.units
   }
 
   total = thousandths(at_start + inflows)
-  table_of("Pounds (depths in metres)", "Pound Minimum Start Lowest End Inflow m³ Spilled m³", rows)
-    + sent_down(model)
-    + table_of("Water balance", "In m³ Out m³", [
-      "Stored at opening {thousandths(at_start)}",
-      "Inflow {thousandths(inflows)}",
-      "Stored at closing {thousandths(at_end)}",
-      "Spilled {thousandths(model.stages.sum(stage => stage.spilled))}",
-      "Passed downstream {thousandths(model.downstream)}",
-      "Total {total} {total}",
-    ])
+  table_of("Water balance", "In m³ Out m³", [
+    "Stored at opening {thousandths(at_start)}",
+    "Inflow {thousandths(inflows)}",
+    "Stored at closing {thousandths(at_end)}",
+    "Spilled {thousandths(model.stages.sum(stage => stage.spilled))}",
+    "Passed downstream {thousandths(model.downstream)}",
+    "Total {total} {total}",
+  ])
 }
 
 fn jobs(model: Model) -> List<Text> {
@@ -272,6 +281,7 @@ test "the report and the timeline say just what the model does" (seed: u64) {
   )
   day = simulate_day(model.plan)
   about_boats = summary(model) + passages(model) + water_waits(model) + stranded(model)
-  expect_lines(report(day), about_boats + locks(model) + pounds_and_balance(model))
+  about_water = locks(model) + pounds(model) + sent_down(model) + balance(model)
+  expect_lines(report(day), about_boats + about_water)
   expect_lines(timeline(day), jobs(model) + runs(model))
 }

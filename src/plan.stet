@@ -89,12 +89,11 @@ pub Plan is Json
 pub fn Pound.start_litres(self) -> Int { @area_m2 * @start_depth_m.units }
 pub fn Pound.min_litres(self) -> Int { @area_m2 * @min_depth_m.units }
 pub fn Pound.overflow_litres(self) -> Int { @area_m2 * @overflow_depth_m.units }
-
-// A tenth of a litre a second is six litres a minute.
-pub fn Pound.litres_per_minute(self) -> Int { @inflow_l_per_s.units * 6 }
-
 pub fn Lock.litres(self) -> Int { @volume_m3.units }
-pub fn Lock.litres_per_minute(self) -> Int { @run_l_per_s.units * 6 }
+
+// These are litres too. A tenth of a litre a second is six litres a minute.
+pub fn Pound.inflow_per_minute(self) -> Int { @inflow_l_per_s.units * 6 }
+pub fn Lock.max_run_per_minute(self) -> Int { @run_l_per_s.units * 6 }
 
 pub data RepeatedName { kind: Text, name: Text }
 

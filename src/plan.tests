@@ -25,7 +25,7 @@ test "amounts become exact litres" {
   expect pound.start_litres() == 2_500_000
   expect pound.min_litres() == 2_200_000
   expect pound.overflow_litres() == 3_000_000
-  expect pound.litres_per_minute() == 150
+  expect pound.inflow_per_minute() == 150
   expect lock.litres() == 120_500
 }
 

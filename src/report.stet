@@ -200,7 +200,7 @@ fn pounds(day: Day) -> Text {
       pound.start_depth_m.text(),
       depth(basin, basin.lowest),
       depth(basin, basin.in_pound),
-      cubic_metres(pound.litres_per_minute() * day.water.minutes),
+      cubic_metres(pound.inflow_per_minute() * day.water.minutes),
       cubic_metres(basin.spilled),
     ])
   }
@@ -234,7 +234,7 @@ fn totals(came_in: i128, went_out: i128) -> List<Text> {
 fn balance(day: Day) -> Text {
   basins = day.water.basins
   at_start = basins.sum(basin => i128(starting_litres(basin.stage)))
-  inflow = basins.sum(basin => i128(basin.stage.pound.litres_per_minute() * day.water.minutes))
+  inflow = basins.sum(basin => i128(basin.stage.pound.inflow_per_minute() * day.water.minutes))
   at_end = basins.sum(basin => i128(basin.stored()))
   spilled = day.water.spilled()
   prove at_end + spilled == basins.sum(basin => basin.in_pound + basin.in_lock() + basin.spilled)

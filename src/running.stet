@@ -97,7 +97,7 @@ fn asks(basins: [Basin], activities: [Activity]) -> List<Int> {
         wanted(basins[at], activities[at], asked_of(basins, activities, at))
       }
 
-    can_run = basin.stage.lock.litres_per_minute() > 0 and not activities[at].is_lock_working
+    can_run = basin.stage.lock.max_run_per_minute() > 0 and not activities[at].is_lock_working
     if can_run { asked[at] = wanted_below }
     wanted_below = wants(basin, activities[at], asked[at])
   }
@@ -118,7 +118,7 @@ fn litres_to_run(basins: [Basin], activities: [Activity]) -> List<Int> {
     invariant every above, run in litres { run == due_to_run(basins, activities, above) }
 
     spare = max(basin.in_pound + passed - keeps(basin, activities[at]), 0)
-    passed = min(min(basin.stage.lock.litres_per_minute(), asked[at]), spare)
+    passed = min(min(basin.stage.lock.max_run_per_minute(), asked[at]), spare)
     litres.push(passed)
   }
 

@@ -25,7 +25,7 @@ pub spec fn most_run(lock: Lock) -> Int { lock.run_l_per_s.units * 60 / 10 }  //
 claim Depth(1).units == 1000, Volume(1).units == 1000, Flow(1).units == 10
 
 // More than a lock can draw or run in a day. It's proved of every run, and keeps the sums in range.
-const most_drawn = 10_000_000_000_000
+const most_drawn_or_run = 10_000_000_000_000
 
 // More than a pound and its lock can start with and gain by inflow in a day.
 const most_supplied = 11_000_000_000_000
@@ -44,7 +44,10 @@ pub type Basin {
   pub readonly bywashed: i128 = 0,
 }
   claim @lowest <= @in_pound <= brim(@stage.pound)
-  claim @spilled >= 0 and @bywashed >= 0 and 0 <= @drawn <= most_drawn and 0 <= @run <= most_drawn
+  claim @spilled >= 0
+    and @bywashed >= 0
+    and 0 <= @drawn <= most_drawn_or_run
+    and 0 <= @run <= most_drawn_or_run
   claim if @stage.pound.bywash { @spilled == 0 } else { @bywashed == 0 }
 
   // A pound never falls below its minimum, or below its start if that is lower.
@@ -229,7 +232,7 @@ pub fn Water.flow_for_a_minute(edit self) {
       has_received((old @basins)[above], @basins[above], litres)
     }
 
-    passed = basin.receive(passed + basin.stage.pound.litres_per_minute())
+    passed = basin.receive(passed + basin.stage.pound.inflow_per_minute())
   }
 
   @downstream += passed
@@ -240,7 +243,7 @@ pub fn Water.flow_for_a_minute(edit self) {
 // Fills an empty lock from the pound above. Returns false if the pound can't spare the water.
 pub fn Water.try_fill(edit self, at: Size) -> Bool {
   require at < @basins.size and not @basins[at].is_lock_full
-  proved require @basins[at].drawn + lockful(@basins[at].stage.lock) <= most_drawn
+  proved require @basins[at].drawn + lockful(@basins[at].stage.lock) <= most_drawn_or_run
 
   // The fill goes ahead exactly when it leaves the pound deep enough.
   spec before = (old @basins)[at]
@@ -263,7 +266,7 @@ pub fn Water.try_fill(edit self, at: Size) -> Bool {
 
 fn Basin.draw(edit self) {
   require @shortfall() == 0
-  proved require @drawn + lockful(@stage.lock) <= most_drawn
+  proved require @drawn + lockful(@stage.lock) <= most_drawn_or_run
 
   @in_pound -= @stage.lock.litres()
   @drawn += @stage.lock.litres()
@@ -334,7 +337,7 @@ pub spec fn is_safe_to_run(basins: [Basin], litres: [Int]) -> Bool {
 
 pub fn Water.run_down(edit self, litres: [Int]) {
   proved require is_safe_to_run(@basins, litres)
-  proved require every at, basin in @basins { basin.run + litres[at] <= most_drawn }
+  proved require every at, basin in @basins { basin.run + litres[at] <= most_drawn_or_run }
 
   // What's run goes to the next pound down, and leaves each lock full or empty as it was.
   claim every at, basin in @basins {
@@ -358,7 +361,7 @@ pub fn Water.run_down(edit self, litres: [Int]) {
 fn Basin.pass_on(edit self, arrived: Int, run: Int) {
   proved require arrived >= 0 and @in_pound + arrived <= brim(@stage.pound)
   proved require run == 0 or (run > 0 and @in_pound + arrived - run >= minimum(@stage.pound))
-  proved require @run + run <= most_drawn
+  proved require @run + run <= most_drawn_or_run
 
   @in_pound += arrived - run
   @run += run
