@@ -20,15 +20,16 @@ fn depth(basin: Basin, litres: Int) -> Text {
   Thousandths.units(litres / basin.stage.pound.area_m2).text()
 }
 
-// A table whose first columns are words, and whose others are figures. With no rows, it's left out.
-fn section(title: Str, headings: [Str], word_columns: Int, take rows: List<List<Text>>) -> Text {
+// A table's headings. Its columns of words or times of day come first, and are aligned left. Its
+// columns of figures are aligned right.
+data Columns { words: List<Text>, figures: List<Text> = [] }
+
+// A table with no rows is left out.
+fn section(title: Str, columns: Columns, take rows: List<List<Text>>) -> Text {
   if rows.is_empty() { return "" }
 
-  alignments = List.filled_by(headings.size, at => {
-    if at < word_columns { Align.left } else { Align.right }
-  })
-
-  rows.insert(0, headings.map(heading => Text(heading)))
+  alignments = columns.words.map(_ => Align.left) + columns.figures.map(_ => Align.right)
+  rows.insert(0, columns.words + columns.figures)
   "\n{title}\n{unicode.format_table(rows, alignments)}"
 }
 
@@ -77,27 +78,32 @@ fn summary(day: Day) -> Text {
 }
 
 fn passages(day: Day) -> Text {
-  rows = day.voyages.map(voyage => {
+  var rows = List<List<Text>>()
+  for voyage in day.voyages {
     arrived = voyage.boat.arrives.minute
     (finished, passage) = match voyage.place {
       :finished(minute) => (clock.format(minute), "{minute - arrived}")
       else => (Text("stranded"), Text("-"))
     }
 
-    var row: List<Text> = [
+    rows.push([
       voyage.boat.name,
       voyage.boat.heading.name,
       clock.format(arrived),
       finished,
       passage,
-    ]
-    row + ["{voyage.moving}", "{voyage.queueing}", "{voyage.minutes_delayed()}"]
-  })
+      "{voyage.moving}",
+      "{voyage.queueing}",
+      "{voyage.minutes_delayed()}",
+    ])
+  }
 
-  headings = [
-    "Boat", "Heading", "Arrived", "Finished", "Passage", "Moving", "Queueing", "For water",
-  ]
-  section("Passages (minutes)", headings, 4, rows)
+  columns = Columns {
+    words: ["Boat", "Heading", "Arrived", "Finished"],
+    figures: ["Passage", "Moving", "Queueing", "For water"],
+  }
+
+  section("Passages (minutes)", columns, rows)
 }
 
 fn cause(shortage: Shortage, basins: [Basin]) -> Text {
@@ -122,7 +128,8 @@ fn water_waits(day: Day) -> Text {
     }
   }
 
-  section("Waits for water", ["Boat", "Pound", "Cause", "From", "Until", "Minutes"], 5, rows)
+  columns = Columns { words: ["Boat", "Pound", "Cause", "From", "Until"], figures: ["Minutes"] }
+  section("Waits for water", columns, rows)
 }
 
 fn describe_shortage(shortage: Shortage, basins: [Basin]) -> Text {
@@ -169,7 +176,8 @@ fn stranded(day: Day) -> Text {
     }
   }
 
-  section("Stranded", ["Boat", "At closing"], 2, rows)
+  columns = Columns { words: ["Boat", "At closing"] }
+  section("Stranded", columns, rows)
 }
 
 fn locks(day: Day) -> Text {
@@ -186,8 +194,12 @@ fn locks(day: Day) -> Text {
     ])
   }
 
-  headings = ["Lock", "Boats", "Fills", "Fills, no boat", "Empties, no boat", "Used m³"]
-  section("Locks", headings, 1, rows)
+  columns = Columns {
+    words: ["Lock"],
+    figures: ["Boats", "Fills", "Fills, no boat", "Empties, no boat", "Used m³"],
+  }
+
+  section("Locks", columns, rows)
 }
 
 fn pounds(day: Day) -> Text {
@@ -205,8 +217,12 @@ fn pounds(day: Day) -> Text {
     ])
   }
 
-  headings = ["Pound", "Minimum", "Start", "Lowest", "End", "Inflow m³", "Spilled m³"]
-  section("Pounds (depths in metres)", headings, 1, rows)
+  columns = Columns {
+    words: ["Pound"],
+    figures: ["Minimum", "Start", "Lowest", "End", "Inflow m³", "Spilled m³"],
+  }
+
+  section("Pounds (depths in metres)", columns, rows)
 }
 
 fn sent_down(day: Day) -> Text {
@@ -222,9 +238,12 @@ fn sent_down(day: Day) -> Text {
     ])
   }
 
-  section("Water sent down", ["Pound", "Minutes run", "Run m³", "Bywash m³"], 1, rows)
+  columns = Columns { words: ["Pound"], figures: ["Minutes run", "Run m³", "Bywash m³"] }
+  section("Water sent down", columns, rows)
 }
 
+// The balance's last row. It's a function of its own so that its caller has to prove that the two
+// totals which are printed are equal.
 fn totals(came_in: i128, went_out: i128) -> List<Text> {
   proved require came_in == went_out
 
@@ -237,9 +256,13 @@ fn balance(day: Day) -> Text {
   inflow = basins.sum(basin => i128(basin.stage.pound.inflow_per_minute() * day.water.minutes))
   at_end = basins.sum(basin => i128(basin.stored()))
   spilled = day.water.spilled()
+
+  // These restate the sums as Water's claim has them, which shows that the totals are equal.
   prove at_end + spilled == basins.sum(basin => basin.in_pound + basin.in_lock() + basin.spilled)
   prove at_start + inflow == basins.sum(basin => supplied(basin.stage, day.water.minutes))
-  section("Water balance", ["", "In m³", "Out m³"], 1, [
+
+  columns = Columns { words: [""], figures: ["In m³", "Out m³"] }
+  section("Water balance", columns, [
     ["Stored at opening", cubic_metres(at_start)],
     ["Inflow", cubic_metres(inflow)],
     ["Stored at closing", "", cubic_metres(at_end)],
@@ -275,7 +298,8 @@ fn operations(day: Day) -> Text {
     ])
   }
 
-  section("Timeline", ["Start", "Lock", "Action", "Boat", "Minutes"], 4, rows)
+  columns = Columns { words: ["Start", "Lock", "Action", "Boat"], figures: ["Minutes"] }
+  section("Timeline", columns, rows)
 }
 
 fn runs(day: Day) -> Text {
@@ -296,7 +320,8 @@ fn runs(day: Day) -> Text {
     ])
   }
 
-  section("Runs", ["Start", "Lock", "Minutes", "Run m³"], 2, rows)
+  columns = Columns { words: ["Start", "Lock"], figures: ["Minutes", "Run m³"] }
+  section("Runs", columns, rows)
 }
 
 pub fn timeline(day: Day) -> Text { operations(day) + runs(day) }
