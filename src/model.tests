@@ -5,7 +5,6 @@ import random
 import ./clock { ClockTime }
 import ./day { simulate_day }
 import ./plan { Boat, Lock, Plan, Pound, Stage, Tenths, Thousandths }
-import ./report { report }
 
 pub type Leg = pound(Int) | lock(Int)
 
@@ -430,40 +429,6 @@ test "so do they when some boats are slow" (seed: u64) { expect_as_modelled(slow
 
 test "so do they with figures from the ends of their ranges" (day_plan: Plan) {
   expect_as_modelled(day_plan)
-}
-
-// The figures with three decimal places, in thousandths, on the first line that starts this way.
-fn figures(text: Str, start: Str) -> List<Int> {
-  line = text.lines().first_where(line => line.starts_with(start)) else panic("no line for {start}")
-  line.words()
-    .list()
-    .filter(word => word.contains("."))
-    .map(word => word.replace(",", "").replace(".", "").to_int() else panic("not a figure"))
-}
-
-test "the report prints the model's water, and it adds up" (seed: u64) {
-  model = modelled(random_plan(seed))
-  text = report(simulate_day(model.plan))
-  var stored = 0
-  for at, stage in model.stages {
-    Stage { pound, lock } = model.plan.flight[at]
-    stored += stage.water + if stage.is_full { lock.volume_m3.units } else { 0 }
-    expect figures(text, lock.name) == [stage.used]
-
-    [_, _, lowest, end, _, spilled] = figures(text, pound.name) else panic("six figures")
-    expect (lowest, end, spilled)
-      == (stage.lowest / pound.area_m2, stage.water / pound.area_m2, stage.spilled)
-  }
-
-  spilled = model.stages.sum(stage => stage.spilled)
-  total = stored + spilled + model.downstream
-  expect figures(text, "Water used") == [model.stages.sum(stage => stage.used)]
-  expect figures(text, "Drawn from the top pound") == [model.stages[0].used]
-  expect figures(text, "Stored at closing") == [stored]
-  expect figures(text, "Spilled") == [spilled]
-  expect figures(text, "Passed downstream") == [model.downstream]
-  expect figures(text, "Stored at opening")[0] + figures(text, "Inflow")[0] == total
-  expect figures(text, "Total") == [total, total]
 }
 
 test "each lock fills and empties by turns, and never does two things at once" (seed: u64) {

@@ -223,12 +223,15 @@ fn balance(model: Model) -> List<Text> {
     at_end += stage.water + Int(stage.is_full) * lock.volume_m3.units
   }
 
+  spilled = model.stages.sum(stage => stage.spilled)
+  expect at_start + inflows == at_end + spilled + model.downstream
+
   total = thousandths(at_start + inflows)
   table_of("Water balance", "In m³ Out m³", [
     "Stored at opening {thousandths(at_start)}",
     "Inflow {thousandths(inflows)}",
     "Stored at closing {thousandths(at_end)}",
-    "Spilled {thousandths(model.stages.sum(stage => stage.spilled))}",
+    "Spilled {thousandths(spilled)}",
     "Passed downstream {thousandths(model.downstream)}",
     "Total {total} {total}",
   ])
