@@ -1,10 +1,8 @@
-// Compares whole days with a plain model, which is written from the README's rules and shares no
-// code with the program. It gives each boat a route, and each lock two real queues.
+// A slow, plain model of the day, which is written from the README's rules and shares no code with
+// the program. It gives each boat a route, and each lock two real queues. model_day.tests and
+// model_report.tests compare the program with it.
 
-import random
-import ./clock { ClockTime }
-import ./day { simulate_day }
-import ./plan { Boat, Lock, Plan, Pound, Stage, Tenths, Thousandths }
+import ./plan { Boat, Plan, Pound, Stage, Thousandths }
 
 pub type Leg = pound(Int) | lock(Int)
 
@@ -262,202 +260,8 @@ fn Model.run(edit self) {
   }
 }
 
-// Small pounds and round figures, so that shortages, spills, ties and exact fits are all common.
-pub fn random_plan(seed: u64) -> Plan {
-  var rng = random.new(seed), flight = List<Stage>(), boats = List<Boat>()
-  for at in 0..=rng.below(4) {
-    pound = Pound {
-      name: "P{at}",
-      area_m2: 500 * (1 + rng.below(3)),
-      start_depth_m: Thousandths.units(950 + 50 * rng.below(12)),
-      min_depth_m: 1,
-      overflow_depth_m: 1.5,
-      inflow_l_per_s: Tenths.units([0, 7, 500, 2500][rng.below(4)]),
-      cruise_minutes: 4 * rng.below(3),
-    }
-
-    lock = Lock {
-      name: "L{at}",
-      volume_m3: Thousandths.units([25_000, 50_000, 75_001, 300_000][rng.below(4)]),
-      starts: if rng.below(2) == 0 { :empty } else { :full },
-      fill_minutes: 1 + rng.below(5),
-      empty_minutes: 1 + rng.below(5),
-      handling_minutes: rng.below(3),
-    }
-
-    flight.push(Stage { pound, lock })
-  }
-
-  for index in 0..rng.below(12) {
-    heading = [plan.Heading.up, :down][rng.below(2)]
-    boats.push(Boat { name: "B{index}", arrives: ClockTime { minute: 5 * rng.below(20) }, heading })
-  }
-
-  opens = ClockTime { minute: rng.below(20) }
-  Plan { opens, closes: ClockTime { minute: 60 + rng.below(240) }, flight, boats }
-}
-
-// Each pound has limits of its own, and the flight closes while boats are still coming and going.
-pub fn uneven_plan(seed: u64) -> Plan {
-  var rng = random.new(~seed), day_plan = random_plan(seed)
-  for edit stage in day_plan.flight {
-    start = stage.pound.start_depth_m.units
-    minimum = start + [-400, -100, -50, 0, 30][rng.below(5)]
-    stage.pound = Pound {
-      ..stage.pound,
-      min_depth_m: Thousandths.units(minimum),
-      overflow_depth_m: Thousandths.units(max(start, minimum) + [0, 100, 600][rng.below(3)]),
-    }
-  }
-
-  Plan { ..day_plan, closes: ClockTime { minute: day_plan.opens.minute + 1 + rng.below(100) } }
-}
-
-// Many pounds start too shallow to enter, often by more than a lockful, so boats are held in locks.
-pub fn drought_plan(seed: u64) -> Plan {
-  var rng = random.new(~seed), day_plan = random_plan(seed)
-  for edit stage in day_plan.flight[1..] {
-    stage.pound.start_depth_m = Thousandths.units([500, 800, 900, 950, 1200][rng.below(5)])
-  }
-
-  day_plan
-}
-
-// One of the days above, on a flight where water can also be sent down.
-pub fn sending_plan(seed: u64) -> Plan {
-  var rng = random.new(seed ^ 1)
-  var day_plan = [random_plan(seed), uneven_plan(seed), drought_plan(seed)][rng.below(3)]
-  for at, edit stage in day_plan.flight {
-    stage.pound.bywash = rng.below(2) == 0
-    stage.lock.run_l_per_s = Tenths.units([0, 7, 1000, 2500, 90_000][rng.below(5)])
-
-    // Lower pounds often have no other water to wait for.
-    if at > 0 and rng.below(2) == 0 { stage.pound.inflow_l_per_s = 0 }
-  }
-
-  day_plan
-}
-
-// One of the days above, with some slow boats for the others to catch up.
-pub fn slow_plan(seed: u64) -> Plan {
-  var rng = random.new(seed ^ 2)
-  var day_plan = [random_plan(seed), sending_plan(seed)][rng.below(2)]
-  for edit boat in day_plan.boats {
-    boat.extra_cruise_minutes = [0, 0, 0, 1, 5, 10, 30][rng.below(7)]
-  }
-
-  day_plan
-}
-
-// The same day, closed at one of these minutes if any is after opening.
-fn closed_at_one_of(minutes: [Int], day_plan: Plan, seed: u64) -> Plan {
-  var rng = random.new(seed ^ 3)
-  choices = minutes.filter(minute => minute > day_plan.opens.minute)
-  minute = rng.choice(choices) else return day_plan
-  Plan { ..day_plan, closes: ClockTime { minute } }
-}
-
-// A day that closes just as a boat arrives.
-pub fn late_boat_plan(seed: u64) -> Plan {
-  day_plan = slow_plan(seed)
-  closed_at_one_of(day_plan.boats.map(boat => Int(boat.arrives.minute)), day_plan, seed)
-}
-
-// A day that closes just as some boat's wait for water ends.
-pub fn late_water_plan(seed: u64) -> Plan {
-  day_plan = slow_plan(seed)
-  var ends = List<Int>()
-  for boat in modelled(day_plan).boats {
-    for at, (minute, leg) in boat.waits {
-      if boat.waits.get(at + 1) != (minute + 1, leg) { ends.push_unique(minute + 1) }
-    }
-  }
-
-  closed_at_one_of(ends, day_plan, seed)
-}
-
-// A day that closes on several slow boats in a pound. Their round figures make ties common.
-pub fn convoy_plan(seed: u64) -> Plan {
-  var rng = random.new(seed ^ 4), day_plan = slow_plan(seed)
-  for edit stage in day_plan.flight { stage.pound.cruise_minutes = 5 * rng.below(3) }
-  for edit boat in day_plan.boats {
-    boat.extra_cruise_minutes = [0, 0, 5, 40, 45, 60][rng.below(6)]
-  }
-
-  Plan { ..day_plan, closes: ClockTime { minute: 40 + 5 * rng.below(16) } }
-}
-
 pub fn modelled(plan: Plan) -> Model {
   var model = Model.new(plan)
   model.run()
   model
-}
-
-fn expect_as_modelled(day_plan: Plan) {
-  (day, model) = (simulate_day(day_plan), modelled(day_plan))
-  expect day.water.downstream == model.downstream
-  expect day.water.basins.map(b => (b.in_pound, b.lowest, Int(b.spilled), b.drawn, b.is_lock_full))
-    == model.stages.map(s => (s.water, s.lowest, s.spilled, s.used, s.is_full))
-  expect day.water.basins.map(b => Int(b.bywashed)) == model.stages.map(s => s.bywashed)
-  for at, basin in day.water.basins { expect basin.run == model.run_from(at) }
-
-  expect day.voyages.size == model.boats.size
-  for index, voyage in day.voyages {
-    var waits = List<(Int, Leg)>()
-    for delay in voyage.delays {
-      at = delay.shortage.at
-      leg: Leg = if delay.shortage.need == :fill { :lock(at) } else { :pound(at) }
-      for minute in delay.from..delay.until { waits.push((minute, leg)) }
-    }
-
-    finished: Int? = if voyage.place is :finished(minute) { minute } else { none }
-    boat = model.boats[index]
-    expect (voyage.boat, finished, voyage.moving, voyage.queueing, waits)
-      == (boat.boat, boat.finished, boat.moving, boat.queueing, boat.waits)
-  }
-}
-
-test "the boats and the water end up as in the model" (seed: u64) {
-  expect_as_modelled(random_plan(seed))
-  expect_as_modelled(uneven_plan(seed))
-  expect_as_modelled(drought_plan(seed))
-}
-
-test "so do they when water is sent down" (seed: u64) { expect_as_modelled(sending_plan(seed)) }
-
-test "so do they when some boats are slow" (seed: u64) { expect_as_modelled(slow_plan(seed)) }
-
-test "so do they with figures from the ends of their ranges" (day_plan: Plan) {
-  expect_as_modelled(day_plan)
-}
-
-test "each lock fills and empties by turns, and never does two things at once" (seed: u64) {
-  day = simulate_day(random_plan(seed))
-  for at, basin in day.water.basins {
-    var is_full = basin.stage.lock.starts == :full, free_at = 0
-    for operation in day.operations.filter(operation => operation.at == at) {
-      expect operation.from >= free_at and (operation.action == :empty) == is_full
-      if operation.boat is some(index) {
-        expect (day.voyages[index].boat.heading == :down) == is_full
-      }
-
-      is_full = not is_full
-      free_at = operation.until
-    }
-  }
-}
-
-test "no boat is overtaken, and each one's times add up" (seed: u64) {
-  day_plan = each(random_plan(seed), slow_plan(seed))
-  voyages = simulate_day(day_plan).voyages
-  for index, voyage in voyages {
-    end = if voyage.place is :finished(minute) { minute } else { day_plan.closes.minute }
-    expect voyage.moving + voyage.queueing + voyage.minutes_delayed()
-      == max(end - voyage.boat.arrives.minute, 0)
-
-    if voyage.place is not :finished(_) { continue }
-    for earlier in voyages[..index].filter(other => other.boat.heading == voyage.boat.heading) {
-      expect earlier.place is :finished(minute) and minute <= end
-    }
-  }
 }

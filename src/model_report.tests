@@ -2,10 +2,8 @@
 // same day. Spacing is left to the example in main.tests.
 
 import ./day { simulate_day }
-import ./model {
-  Leg, Model, ModelBoat, convoy_plan, drought_plan, late_boat_plan, late_water_plan, litres,
-  modelled, random_plan, sending_plan, slow_plan, uneven_plan,
-}
+import ./model { Leg, Model, ModelBoat, litres, modelled }
+import ./random_days { DayKind, random_day }
 import ./report { report, timeline }
 
 fn time(minute: Int) -> Text {
@@ -270,18 +268,7 @@ fn expect_lines(text: Str, expected: [Text]) {
 }
 
 test "the report and the timeline say just what the model does" (seed: u64) {
-  model = modelled(
-    each(
-      random_plan(seed),
-      uneven_plan(seed),
-      drought_plan(seed),
-      sending_plan(seed),
-      slow_plan(seed),
-      late_boat_plan(seed),
-      late_water_plan(seed),
-      convoy_plan(seed),
-    )
-  )
+  model = modelled(random_day(each(DayKind.all), seed))
   day = simulate_day(model.plan)
   about_boats = summary(model) + passages(model) + water_waits(model) + stranded(model)
   about_water = locks(model) + pounds(model) + sent_down(model) + balance(model)
