@@ -85,9 +85,16 @@ test "names can't repeat" {
   expect parse(source("{stage}, {lower}")) fails RepeatedName { kind: "locks", name: "Top" }
 }
 
-fn with_pounds(upper: Str, lower: Str) -> Text {
-  second = stage.replace("Top", "Low").replace("Summit", lower)
-  source("{stage.replace("Summit", upper)}, {second}")
+type Named = pounds | locks | boats
+
+// A plan in which two things of this kind have these names.
+fn with_names(kind: Named, first: Str, second: Str) -> Text {
+  lower = stage.replace("Summit", "Middle").replace("Top", "Low")
+  match kind {
+    :pounds => source("{stage.replace("Summit", first)}, {lower.replace("Middle", second)}")
+    :locks => source("{stage.replace("Top", first)}, {lower.replace("Low", second)}")
+    :boats => source(boats: "{boat.replace("Ann", first)}, {boat.replace("Ann", second)}")
+  }
 }
 
 test "nor can names that the report would show alike" {
@@ -98,7 +105,7 @@ test "nor can names that the report would show alike" {
     ("Caf\u{e9}", "Cafe\u{301}"),
     ("Mill", "Mi\u{200b}ll"),
   )
-  expect parse(with_pounds(upper, lower)) fails RepeatedName { kind: "pounds", .. }
+  expect parse(with_names(:pounds, upper, lower)) fails RepeatedName { kind: "pounds", .. }
 }
 
 test "a name that shows as nothing is blank" {
@@ -114,31 +121,38 @@ const glyphs: List<(Text, List<Text>)> = [
   ("", ["\u{ad}", "\u{200b}", "\u{2060}", "\u{fe0f}", "\u{feff}"]),
 ]
 
+// One of the ways to type a glyph. One that isn't listed is typed as it's seen.
+fn spell(edit rng: random.Rng, glyph: Str) -> Text {
+  (_, spellings) = glyphs.first_where(entry => entry.0 == glyph) else return glyph
+  spellings[rng.below(spellings.size)]
+}
+
+// One way to type what a reader sees, with invisible characters here and there.
+fn random_spelling(edit rng: random.Rng, seen: Str) -> Text {
+  var typed = ""
+  for c in seen.chars {
+    if rng.below(2) == 0 { typed += spell(edit rng, "") }
+    typed += spell(edit rng, "{c}")
+  }
+
+  typed
+}
+
 // A short name as it's typed, and the words that a reader sees in it.
 fn random_name(edit rng: random.Rng) -> (Text, List<Text>) {
   var typed = "", seen = ""
   for _ in 0..=rng.below(4) {
-    (glyph, spellings) = glyphs[rng.below(glyphs.size)]
-    typed += spellings[rng.below(spellings.size)]
+    (glyph, _) = glyphs[rng.below(glyphs.size)]
+    typed += spell(edit rng, glyph)
     seen += glyph
   }
 
   (typed, seen.words().map(word => Text(word)))
 }
 
-fn with_names(kind: Str, first: Str, second: Str) -> Text {
-  match kind {
-    "pounds" => with_pounds(first, second)
-    "locks" => source(
-      "{stage.replace("Top", first)}, {stage.replace("Summit", "Low").replace("Top", second)}"
-    )
-    else => source(boats: "{boat.replace("Ann", first)}, {boat.replace("Ann", second)}")
-  }
-}
-
 test "two names are accepted just when a reader can see them and tell them apart" (seed: u64) {
   var rng = random.new(seed)
-  for kind in ["pounds", "locks", "boats"] {
+  for kind in Named.all {
     (first, first_words) = random_name(edit rng)
     (second, second_words) = random_name(edit rng)
     text = with_names(kind, first, second)
@@ -152,27 +166,14 @@ test "two names are accepted just when a reader can see them and tell them apart
   }
 }
 
-// One way to type what a reader sees, with invisible characters here and there.
-fn random_spelling(edit rng: random.Rng, seen: Str) -> Text {
-  spellings = Map.of_pairs(glyphs)
-  var typed = ""
-  for c in seen.chars {
-    for glyph in List.filled(rng.below(2), Text("")) + ["{c}"] {
-      typed += if spellings.get(glyph) is some(ways) { ways[rng.below(ways.size)] } else { glyph }
-    }
-  }
-
-  typed
-}
-
 test "a name is refused just when it's a boat's, and looks like a turn of a lock" (seed: u64) {
   var rng = random.new(seed)
   words = each(["(no", "boat)"], ["(No", "boat)"], ["no", "boat"], ["(no", "boat)s"])
   seen =
     " ".repeat(rng.below(2)) + words.join(" ".repeat(1 + rng.below(2))) + " ".repeat(rng.below(2))
-  for kind in ["pounds", "locks", "boats"] {
+  for kind in Named.all {
     text = with_names(kind, "First", random_spelling(edit rng, seen))
-    if kind == "boats" and words == ["(no", "boat)"] {
+    if kind == :boats and words == ["(no", "boat)"] {
       expect parse(text) fails json.Error { .. }
     } else {
       expect parse(text) succeeds
