@@ -3,6 +3,7 @@ import server/scenarios { CommandResult, run_command }
 
 const example: Str = embed "../examples/dry-summit.json"
 const example_report: Str = embed "../examples/dry-summit.txt"
+const readme: Str = embed "../README.md"
 
 // The owner's cases. Each is a plan, NAME.json, with its report, NAME.txt, unless it's refused.
 const cases = embed "../cases/"
@@ -39,6 +40,11 @@ test "the example, from a file or from standard input" with scenarios {
     expect run_command("day.json") == CommandResult { stdout: example_report }
     expect run_command("-", input: example) == CommandResult { stdout: example_report }
   })
+}
+
+test "README.md shows that example and its report" {
+  expect readme.contains("```json\n{example}```")
+    and readme.contains("```text\n{example_report}```")
 }
 
 test "--timeline adds the locks' operations" with scenarios {

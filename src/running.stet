@@ -11,7 +11,7 @@ pub data Activity {
   is_fill_awaited: Bool = false,   // A boat is waiting because it's too low to fill the lock.
 }
 
-// The four steps of the rule, as NOTES.md gives them. They share nothing with the code below.
+// The four steps of the rule, as README.md gives them. They share nothing with the code below.
 spec fn has_fill_to_give(basin: Basin, activity: Activity) -> Bool {
   activity.is_fill_awaited
     and minimum(basin.stage.pound) + lockful(basin.stage.lock) <= brim(basin.stage.pound)
